@@ -1,0 +1,98 @@
+// Exact decimals of any size. Each file chooses its own precisions, so the count of decimal places
+// is a value and not part of the type.
+import big { Integer }
+
+// The value is `units` / 10^`places`. So 1.5 and 1.50 have the same value, but aren't `==`.
+pub data Number { units: Integer, places: Size }
+
+pub fn Number.whole(value: Int) -> Number { Number { units: Integer.from_int(value), places: 0 } }
+
+pub fn Number.zero(places: Size) -> Number { Number { units: Integer.from_int(0), places } }
+
+// Reads an optional sign, and digits with an optional point. A comma is refused, since "1,234" has
+// two readings that are a thousand times apart.
+pub fn Number.read(text: Str) -> Number? {
+  (whole, after_point) = text.cut('.')
+  fraction = after_point else ""
+  if not fraction.bytes.all(byte => byte.is_digit()) { return none }
+
+  units = try Integer.parse_decimal(whole + fraction, max_digits: text.size)
+  Number { units, places: fraction.size }
+}
+
+pub spec fn Number.scaled(self) -> Int { @units.value() }
+pub spec fn Number.scale(self) -> Int { big.power(10, @places) }
+
+// Whether `whole` is the integer nearest to `numerator` / `denominator`, with halves away from
+// zero.
+pub spec fn is_nearest(whole: Int, numerator: Int, denominator: Int) -> Bool {
+  error = (whole * denominator - numerator).abs()
+  2 * error < denominator.abs()
+    or (2 * error == denominator.abs() and (whole * denominator).abs() > numerator.abs())
+}
+
+// Whether `number` is `numerator` / `denominator`, rounded to `places`.
+pub spec fn Number.is_rounding_of(self, numerator: Int, denominator: Int, places: Int) -> Bool {
+  @places == places and is_nearest(@scaled(), numerator * @scale(), denominator)
+}
+
+fn power_of_ten(exponent: Size) -> Integer {
+  claim result.value() == big.power(10, exponent) and result.value() > 0
+
+  Integer.from_int(10).pow(exponent)
+}
+
+// Returns none if the denominator is zero.
+pub fn Number.from_ratio(numerator: Integer, denominator: Integer, places: Size) -> Number? {
+  claim (result is none) == (denominator.value() == 0)
+  claim if result is some(ratio) {
+    ratio.is_rounding_of(numerator.value(), denominator.value(), places)
+  }
+
+  units = try numerator.mul(power_of_ten(places)).div_rounded(denominator, :half_up)
+  Number { units, places }
+}
+
+pub fn Number.denominator(self) -> Integer { power_of_ten(@places) }
+
+// The result has exactly `places` decimals, so this also pads with zeros.
+pub fn Number.rounded(self, places: Size) -> Number {
+  claim result.is_rounding_of(@scaled(), @scale(), places)
+
+  denominator = @denominator()
+  Number.from_ratio(@units, denominator, places) else panic("a power of ten isn't zero")
+}
+
+pub fn Number.plus(self, other: Number) -> Number {
+  claim result.places == max(@places, other.places)
+  claim result.scaled()
+    == @scaled() * big.power(10, result.places - @places)
+      + other.scaled() * big.power(10, result.places - other.places)
+  claim if @places == other.places { result.scaled() == @scaled() + other.scaled() }
+
+  if @places == other.places {
+    return Number { units: @units.add(other.units), places: @places }
+  }
+
+  places = max(@places, other.places)
+  left = @units.mul(power_of_ten(places - @places))
+  right = other.units.mul(power_of_ten(places - other.places))
+  Number { units: left.add(right), places }
+}
+
+pub fn Number.times(self, other: Number) -> Number {
+  claim result.scaled() == @scaled() * other.scaled() and result.places == @places + other.places
+
+  Number { units: @units.mul(other.units), places: @places + other.places }
+}
+
+pub fn Number.is_zero(self) -> Bool { @units.is_zero() }
+
+// Writes every decimal place, with commas between the thousands.
+pub fn Number.text(self) -> Text {
+  digits = @units.magnitude.decimal().pad_start(@places + 1, '0')
+  point = digits.size - @places
+  sign = if @units.negative { "-" } else { "" }
+  whole = digits[..point].with_commas()
+  if @places == 0 { "{sign}{whole}" } else { "{sign}{whole}.{digits[point..]}" }
+}
