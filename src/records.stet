@@ -1,0 +1,57 @@
+// The format's syntax. A record begins with `~` and a letter, each of its fields ends with `|`, and
+// `\` separates a field's subfields. Blanks and line breaks around those marks mean nothing.
+
+// A field or a subfield, and the line of the file on which its text begins.
+pub data Field { text: Str, line: Int }
+
+pub data Record {
+  letter: Str,
+  line: Int,
+  // The standard numbers fields from 1. Here too, since the letter is first.
+  fields: List<Field>,
+  // Whether there's text after the last `|`, which the standard says to ignore.
+  has_tail: Bool,
+}
+
+// DOS programs end a file with the byte 0x1A.
+const blanks = ascii_set(" \t\r\n\x1a")
+
+// Splits a field at each `separator`, and keeps the empty parts.
+fn Field.split(self, separator: Ascii) -> List<Field> {
+  var parts = List<Field>(), line = @line
+  for part in @text.split(separator) {
+    leading_blanks = part[..part.skip(0, blanks)]
+    parts.push(Field { text: part.trim_chars(blanks), line: line + leading_blanks.count("\n") })
+    line += part.count("\n")
+  }
+
+  parts
+}
+
+// The `\` after the last subfield is optional, and so doesn't begin another.
+pub fn Field.subfields(self) -> List<Field> {
+  var parts = @split('\\')
+  if parts.last() is some(last) and last.text.is_empty() { _ = parts.pop() }
+  parts
+}
+
+// A record may leave out its last fields, which are then empty.
+pub fn Record.field(self, number: Size) -> Field {
+  @fields.get(number) else Field { text: "", line: @line }
+}
+
+// A group of subfields may leave out its last ones too.
+pub fn text_at(subfields: [Field], index: Size) -> Str { subfields.get(index)?.text else "" }
+
+// Whether the record breaks off in the middle of one of its first `count` fields.
+pub fn Record.is_cut_within(self, count: Size) -> Bool { @has_tail and @fields.size <= count }
+
+pub fn split(text: Str) -> List<Record> {
+  pieces = Field { text, line: 1 }.split('~')
+  pieces[1..].map(piece => {
+    var fields = piece.split('|')
+    letter = fields[0].text
+    has_tail = fields.pop() is some(tail) and not tail.text.is_empty()
+    Record { letter, line: piece.line, fields, has_tail }
+  })
+}
