@@ -1,0 +1,60 @@
+fn terms_of(text: Str) -> Terms { read(records.split(text)[0]) }
+
+test "what isn't declared has its default" {
+  expect terms_of(each("~K|", `~K|\\\|\|\\|`)) == Terms {}
+}
+
+test "the first field sets every stage" {
+  terms = terms_of(`~K|10\11\12\13\14\15\16\17\EUR\1\1\1\1\1\1\1\1\USD\|`)
+  expect terms.currency == "EUR"
+  expect terms.precision == Precision {
+    count: 10,
+    dimension: 11,
+    partial: 12,
+    measured: 12,
+    factor: 13,
+    yield: 13,
+    line_amount: 14,
+    direct_cost: 15,
+    simple_price: 16,
+    compound_price: 16,
+    item_price: 16,
+    chapter_quantity: 13,
+    chapter_amount: 17,
+  }
+}
+
+test "the third field overrides the first, and a minus sign is ignored" {
+  terms = terms_of(`~K|1\1\1\1\1\1\1\1\ESP\||20\21\\-23\24\\26\27\28\29\30\31\32\33\EUR\|`)
+  expect terms.currency == "EUR"
+  expect terms.precision == Precision {
+    count: 29,
+    dimension: 30,
+    partial: 32,
+    measured: 31,
+    factor: 23,
+    yield: 24,
+    line_amount: 27,
+    direct_cost: 27,
+    simple_price: 28,
+    compound_price: 33,
+    item_price: 26,
+    chapter_quantity: 20,
+    chapter_amount: 21,
+  }
+}
+
+test "a shorter third field ends at its currency" {
+  terms = terms_of(`~K|||3\2\\3\3\\2\2\2\2\2\4\EUR\0\0\|`)
+  expect terms.precision == Precision { partial: 4, measured: 4 }
+}
+
+test "indirect costs are read, and other markups are noticed" {
+  expect terms_of(`~K||3.5\0\0|`).indirect_percent.text() == "3.5"
+  expect not terms_of(`~K||3.5\0\0|`).has_markups and terms_of(`~K||\13\6\\21|`).has_markups
+}
+
+test "a damaged record isn't guessed at" {
+  damaged = each(`~K|2\x\|`, `~K|2\2.5\|`, `~K|100|`, `~K||3,5|`, `~K|2\2\2`, `~K|2\two\2\2\|`)
+  expect terms_of(damaged) fails Unreadable { line: 1, .. }
+}
