@@ -35,12 +35,21 @@ pub fn Field.subfields(self) -> List<Field> {
   parts
 }
 
+// The subfields in groups of `size`. A short last group is filled up, and empty groups are dropped.
+pub fn Field.groups(self, size: Size) -> List<List<Field>> {
+  require size > 0
+
+  var parts = @subfields()
+  parts.grow_to(parts.size.round_up(size), Field { text: "", line: @line })
+  parts.chunks(size).map(group => copy group).filter(group => group.any(part => part.text != ""))
+}
+
 // A record may leave out its last fields, which are then empty.
 pub fn Record.field(self, number: Size) -> Field {
   @fields.get(number) else Field { text: "", line: @line }
 }
 
-// A group of subfields may leave out its last ones too.
+// A field may leave out its last subfields too.
 pub fn text_at(subfields: [Field], index: Size) -> Str { subfields.get(index)?.text else "" }
 
 // Whether the record breaks off in the middle of one of its first `count` fields.

@@ -1,0 +1,83 @@
+// A budget as its file states it, before anything is rounded or priced.
+import ./number { Number }
+import ./problems { Problems }
+import ./records { Field }
+import ./terms { Terms }
+
+// A position in `Budget.concepts`.
+pub type Id = Size
+
+pub data Budget {
+  terms: Terms = Terms {},
+  concepts: List<Concept> = [],
+  // Every code and synonym, without its # marks.
+  ids: Map<Text, Id> = Map(),
+}
+
+pub type Kind =
+  | root
+  | chapter
+  | percentage(mask: Text)  // It covers the earlier lines whose codes begin with the mask.
+  | cost                    // a work item, a material, labor or a machine
+
+pub data Concept {
+  code: Text,
+  kind: Kind,
+  source_line: Int,
+  unit: Text = "",
+  summary: Text = "",
+  description: Text = "",
+  price: Figure = :absent,
+  lines: List<Line> = [],
+  // Whether some of the decomposition couldn't be read, so that `lines` may be incomplete.
+  is_damaged: Bool = false,
+}
+
+// A line of a decomposition.
+pub data Line {
+  // The concept's main code, even if the file uses a synonym here.
+  code: Text,
+  // This is none if the file doesn't define the code.
+  concept: Id?,
+  factor: Figure,
+  yield: Figure,
+  source_line: Int,
+}
+
+// A number in the file. An empty field may have a default, but an invalid one never has.
+pub type Figure = absent | invalid | given(Number)
+
+// Reports an invalid number. `name` says what it's for.
+pub fn Figure.read(field: Field, name: Str, edit problems: Problems) -> Figure {
+  if field.text.is_empty() { return :absent }
+  if Number.read(field.text) is some(number) { return :given(number) }
+
+  problems.error(field.line, "the {name} \"{field.text}\" isn't a number")
+  :invalid
+}
+
+pub fn Figure.number(self) -> Number? {
+  if self is :given(number) { number } else { none }
+}
+
+// The # that marks a chapter, and the ## that marks the root, are optional in a reference.
+pub fn without_marks(code: Str) -> Str { code.trim_suffix("#").trim_suffix("#") }
+
+pub fn kind_of(code: Str) -> Kind {
+  if code.ends_with("##") { return :root }
+  if code.ends_with("#") { return :chapter }
+
+  // % and & are priced alike. They differ only in lists of materials.
+  sign = code.find_in(ascii_set("%&")) else return :cost
+  :percentage(code[..sign])
+}
+
+pub fn Concept.is_chapter(self) -> Bool { @kind is :root | :chapter }
+
+pub fn Budget.find(self, code: Str) -> Id? { try @ids.get(without_marks(code)) }
+
+test "a code says what kind of concept it is" {
+  expect kind_of("OBRA##") == :root and kind_of("01#") == :chapter and kind_of("I&D#") == :chapter
+  expect kind_of("%CI") == :percentage("") and kind_of("MO&5%") == :percentage("MO")
+  expect kind_of("E07#2") == :cost
+}

@@ -1,0 +1,24 @@
+// Helpers that the tests of several modules share.
+import ./budget { Budget, Concept }
+import ./number { Number }
+import ./problems { Problems }
+import ./reader
+
+pub fn number(text: Str) -> Number { Number.read(text) else panic("not a number") }
+
+pub fn shown(value: Number?) -> Text { value?.text() else "?" }
+
+pub fn budget_of(text: Str) -> Budget {
+  var problems = Problems()
+  reader.read(text, edit problems)
+}
+
+pub fn problems_reading(text: Str) -> List<Text> {
+  var problems = Problems()
+  _ = reader.read(text, edit problems)
+  problems.messages()
+}
+
+pub fn concept_in(budget: Budget, code: Str) -> Concept {
+  budget.concepts[budget.find(code) else panic("no such code")]
+}

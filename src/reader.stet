@@ -1,0 +1,181 @@
+// Builds a Budget from a file's records, which may come in any order.
+import ./budget { Budget, Concept, Figure, Id, Line, kind_of, without_marks }
+import ./encoding
+import ./problems { Problems, Unreadable }
+import ./records { Field, Record }
+import ./terms
+
+pub fn read(bytes: [u8], edit problems: Problems) -> Budget {
+  decoded = encoding.decode(bytes)
+  all = records.split(decoded.text)
+  if not all.any(record => record.letter == "C") {
+    fail Unreadable { line: 1, message: "this isn't a BC3 budget, since it has no ~C record" }
+  }
+
+  if decoded.unknown_name is some(name) {
+    problems.warn(1, "the character set \"{name}\" is unknown, so the file is read as ANSI")
+  }
+
+  warn_of_skipped(all, edit problems)
+  var budget = Budget {}
+  for record in all {
+    if record.letter == "K" { budget.terms = terms.read(record) }
+    if record.letter == "C" { define(edit budget, record, edit problems) }
+  }
+
+  for record in all {
+    if record.letter is "D" | "Y" { decompose(edit budget, record, edit problems) }
+    if record.letter == "T" { describe(edit budget, record, edit problems) }
+  }
+
+  budget
+}
+
+// A price book can have thousands of records of one kind, so each kind gets a single warning.
+fn warn_of_skipped(all: [Record], edit problems: Problems) {
+  var skipped = Map<Text, List<Int>>()
+  for record in all {
+    if record.letter is "V" | "K" | "C" | "D" | "Y" | "T" { continue }
+    skipped.get_or_insert(record.letter.first_bytes(12), []).push(record.line)
+  }
+
+  for letter, lines in skipped {
+    others = if lines.size == 1 { "" } else { ", and {lines.size - 1} more like it" }
+    problems.warn(lines[0], "skipped an unsupported ~{letter} record{others}")
+  }
+
+  for index, record in all.filter(record => record.letter == "K") {
+    if index > 0 {
+      problems.warn(record.line, "this record replaces an earlier ~K record")
+    }
+  }
+
+  first_with_several = all.first_where(record => {
+    record.letter == "C" and record.field(4).subfields().size > 1
+  })
+
+  if first_with_several is some(record) {
+    problems.warn(record.line, "this file has alternative prices, and only the first set is used")
+  }
+}
+
+// Reports a record that breaks off within the `count` fields that are read from it.
+fn check_whole(record: Record, count: Size, edit problems: Problems) -> Bool {
+  if not record.is_cut_within(count) { return true }
+  problems.error(record.line, "the ~{record.letter} record breaks off without a closing |")
+  false
+}
+
+// ~C | code \ synonyms | unit | summary | prices |
+fn define(edit budget: Budget, record: Record, edit problems: Problems) {
+  is_whole = check_whole(record, 4, edit problems)
+  codes = record.field(1).subfields().filter(code => not code.text.is_empty())
+  code = codes.first()?.text else return problems.error(record.line, "the ~C record has no code")
+  id = find_or_add(edit budget, code, record.line, edit problems)
+  for synonym in codes[1..] {
+    if budget.ids.get_or_insert(without_marks(synonym.text), id) != id {
+      problems.error(synonym.line, "the synonym {synonym.text} already names another concept")
+    }
+  }
+
+  edit concept = budget.concepts[id]
+  if code.ends_with("#") and concept.kind is not :root { concept.kind = kind_of(code) }
+  update(edit concept.unit, record.field(2))
+  update(edit concept.summary, record.field(3))
+  if not is_whole {
+    concept.price = :invalid
+  } else if record.field(4).subfields().first() is some(price) and not price.text.is_empty() {
+    concept.price = Figure.read(price, "price", edit problems)
+  }
+}
+
+fn find_or_add(edit budget: Budget, code: Str, source_line: Int, edit problems: Problems) -> Id {
+  if budget.find(code) is some(id) {
+    first_line = budget.concepts[id].source_line
+    problems.warn(source_line, "this record updates {code}, which line {first_line} defines")
+    return id
+  }
+
+  id = budget.concepts.size
+  budget.ids[without_marks(code)] = id
+  budget.concepts.push(Concept { code: without_marks(code), kind: kind_of(code), source_line })
+  id
+}
+
+// An empty field leaves a text as it was, and NUL clears it.
+fn update(edit text: Text, field: Field) {
+  if field.text == "NUL" { text = "" } else if not field.text.is_empty() { text = field.text }
+}
+
+// ~T | code | text |
+fn describe(edit budget: Budget, record: Record, edit problems: Problems) {
+  code = record.field(1).text
+  if record.is_cut_within(2) {
+    problems.warn(record.line, "skipped a ~T record that breaks off without a closing |")
+  } else if budget.find(code) is some(id) {
+    update(edit budget.concepts[id].description, record.field(2))
+  } else {
+    problems.warn(record.line, "skipped the text of \"{code}\", which isn't defined")
+  }
+}
+
+// ~D | parent | child \ factor \ yield \ … |, which replaces the parent's lines. ~Y adds to them.
+fn decompose(edit budget: Budget, record: Record, edit problems: Problems) {
+  var is_whole = check_whole(record, 2, edit problems)
+  code = record.field(1).text
+  id = budget.find(code) else return problems.error(
+    record.line,
+    "missing reference: \"{code}\" is decomposed but not defined",
+  )
+
+  if budget.concepts[id].kind is :percentage(_) {
+    return problems.warn(record.line, "skipped the decomposition of the percentage {code}")
+  }
+
+  lines = read_lines(budget, record.field(2), code, edit problems)
+  if not record.field(3).text.is_empty() {
+    if lines.is_empty() {
+      problems.error(record.line, "{code} is decomposed only in the unsupported third field")
+      is_whole = false
+    } else {
+      problems.warn(record.line, "skipped the third field of {code}'s decomposition")
+    }
+  }
+
+  edit parent = budget.concepts[id]
+  if record.letter == "D" and not lines.is_empty() and not parent.lines.is_empty() {
+    problems.warn(record.line, "this record replaces an earlier decomposition of {code}")
+    parent.lines.clear()
+  }
+
+  parent.lines.append(lines)
+  if not is_whole { parent.is_damaged = true }
+}
+
+fn read_lines(budget: Budget, field: Field, parent: Str, edit problems: Problems) -> List<Line> {
+  var lines = List<Line>()
+  for group in field.groups(3) {
+    written = group[0]
+    concept = budget.find(written.text)
+    if concept is none {
+      problems.error(
+        written.line,
+        "missing reference: {parent} uses \"{written.text}\", which isn't defined",
+      )
+    }
+
+    lines.push(Line {
+      code: if concept is some(id) {
+        budget.concepts[id].code
+      } else {
+        without_marks(written.text)
+      },
+      concept,
+      factor: Figure.read(group[1], "factor", edit problems),
+      yield: Figure.read(group[2], "yield", edit problems),
+      source_line: written.line,
+    })
+  }
+
+  lines
+}
