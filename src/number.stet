@@ -86,6 +86,8 @@ pub fn Number.times(self, other: Number) -> Number {
   Number { units: @units.mul(other.units), places: @places + other.places }
 }
 
+pub fn Number.hundredth(self) -> Number { Number { units: @units, places: @places + 2 } }
+
 pub fn Number.is_zero(self) -> Bool { @units.is_zero() }
 
 // Writes every decimal place, with commas between the thousands.

@@ -1,0 +1,115 @@
+// Prices every concept once, parts first, and chooses the precision of each stage.
+import graph { Graph }
+import ./breakdown { Breakdown, Entry }
+import ./budget { Budget, Concept, Figure, Line }
+import ./number { Number }
+import ./terms { Precision, Terms }
+
+// Returns each concept's breakdown, by its id. A concept with no lines has no rows, and its total
+// is the price that the file states.
+pub fn price_all(budget: Budget) -> List<Breakdown> {
+  // On a cycle, the first concept to be reached finds a part with no total yet. So it has none
+  // itself, and nor has any other that depends on it.
+  var costs = List.filled(budget.concepts.size, Breakdown { rows: [], total: none })
+  every_id = List.filled_by(budget.concepts.size, id => id)
+
+  // allow(slow-guard): it checks the ids once, in less time than the search takes.
+  for id in dependencies(budget).postorder(every_id) {
+    costs[id] = cost_of(budget, budget.concepts[id], costs)
+  }
+
+  costs
+}
+
+// A graph with an edge from each concept to each of its parts.
+pub fn dependencies(budget: Budget) -> Graph {
+  Graph.of(budget.concepts, (edges, concept) => {
+    for line in concept.lines {
+      if line.concept is some(part) { edges.add(part) }
+    }
+  })
+}
+
+fn cost_of(budget: Budget, concept: Concept, costs: [Breakdown]) -> Breakdown {
+  precision = budget.terms.precision
+  places = if concept.is_chapter() { precision.chapter_amount } else { precision.line_amount }
+  entries = concept.lines.map(line => entry_for(budget, concept, line, costs))
+  var cost = breakdown.work_out(entries, places)
+  if concept.lines.is_empty() { cost.total = concept.price.number() }
+  if concept.is_damaged { cost.total = none }
+  cost
+}
+
+fn entry_for(budget: Budget, parent: Concept, line: Line, costs: [Breakdown]) -> Entry {
+  precision = budget.terms.precision
+  id = line.concept else return Entry {
+    code: line.code,
+    quantity: quantity(line, parent, precision),
+    basis: :unit_price(none),
+  }
+
+  part = budget.concepts[id]
+  if part.kind is :percentage(mask) {
+    return Entry {
+      code: line.code,
+      quantity: rate(line, parent, precision),
+      basis: :share_of(mask),
+    }
+  }
+
+  price = costs[id].total.map(total => unit_price(part, total, parent.is_chapter(), budget.terms))
+  Entry { code: line.code, quantity: quantity(line, parent, precision), basis: :unit_price(price) }
+}
+
+// The decimals of a line's factor and of its yield.
+fn line_places(parent: Concept, precision: Precision) -> (Size, Size) {
+  if parent.is_chapter() {
+    return (precision.chapter_quantity, precision.chapter_quantity)
+  }
+
+  (precision.factor, precision.yield)
+}
+
+fn quantity(line: Line, parent: Concept, precision: Precision) -> Number? {
+  (factor_places, places) = line_places(parent, precision)
+  yield = (try or_one(line.yield)).rounded(places)
+  with_factor(yield, line.factor, factor_places)
+}
+
+// The declared decimals apply to a rate as a percent, so that 2.75% doesn't become 2.8%. A rate
+// has no default, since a yield's would make it 100%.
+fn rate(line: Line, parent: Concept, precision: Precision) -> Number? {
+  (factor_places, places) = line_places(parent, precision)
+  yield = (try line.yield.number()).rounded(places + 2)
+  with_factor(yield, line.factor, factor_places)
+}
+
+// The product keeps as many decimals as the yield has.
+fn with_factor(yield: Number, factor: Figure, factor_places: Size) -> Number? {
+  yield.times((try or_one(factor)).rounded(factor_places)).rounded(yield.places)
+}
+
+fn or_one(figure: Figure) -> Number? {
+  if figure is :absent { Number.whole(1) } else { figure.number() }
+}
+
+// The price of one unit of a concept, given its breakdown's total. The same concept can be an item
+// of a chapter and an ingredient of another item, and only the first takes indirect costs.
+pub fn unit_price(concept: Concept, total: Number, in_chapter: Bool, terms: Terms) -> Number {
+  precision = terms.precision
+  if concept.is_chapter() { return total.rounded(precision.chapter_amount) }
+  if in_chapter { return item_price(concept, total, terms).price }
+  if concept.lines.is_empty() { return total.rounded(precision.simple_price) }
+  total.rounded(precision.direct_cost).rounded(precision.compound_price)
+}
+
+pub data ItemPrice { direct: Number, indirect: Number, price: Number }
+
+pub fn item_price(concept: Concept, total: Number, terms: Terms) -> ItemPrice {
+  precision = terms.precision
+  direct = total.rounded(
+    if concept.lines.is_empty() { precision.item_price } else { precision.direct_cost }
+  )
+  indirect = direct.times(terms.indirect_percent.hundredth()).rounded(precision.line_amount)
+  ItemPrice { direct, indirect, price: direct.plus(indirect).rounded(precision.item_price) }
+}
