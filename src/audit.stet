@@ -1,0 +1,116 @@
+// Explains why concepts have no price, and warns of prices that look wrong.
+import graph { Graph }
+import ./breakdown { Breakdown, covers }
+import ./budget { Budget, Concept, Id }
+import ./number { Number }
+import ./pricing
+import ./problems { Problems }
+
+pub fn check(budget: Budget, costs: [Breakdown], edit problems: Problems) {
+  dependencies = pricing.dependencies(budget)
+  report_cycles(budget, dependencies, edit problems)
+  for id, concept in budget.concepts {
+    check_stated_price(budget, concept, costs[id], edit problems)
+    for at in 0..concept.lines.size { check_line(budget, costs, id, at, edit problems) }
+  }
+}
+
+// Reports every line that's on a cycle. Only the first of each tangle gets a whole path, which
+// keeps the output in proportion to the file.
+fn report_cycles(budget: Budget, dependencies: Graph, edit problems: Problems) {
+  tangles = dependencies.cycles()
+  inner = dependencies.filter_edges((from, edge) => tangles[from] == tangles[edge.target])
+  var traced = Set<Int>()
+  for id, concept in budget.concepts {
+    tangle = tangles[id] else continue
+    for line in concept.lines {
+      part = line.concept else continue
+      if tangles[part] != tangle { continue }
+
+      route = if traced.has(tangle) {
+        "{concept.code} uses {line.code}, which leads back to it"
+      } else {
+        "{concept.code} -> {path_text(budget, inner, part, id)}"
+      }
+
+      traced.add(tangle)
+      problems.error(line.source_line, "circular reference: {route}")
+    }
+  }
+}
+
+fn path_text(budget: Budget, dependencies: Graph, from: Id, to: Id) -> Text {
+  if from == to { return budget.concepts[to].code }
+  path = dependencies.shortest_path(from, id => id == to) else panic("both are on one cycle")
+  path.map(id => budget.concepts[id].code).join(" -> ")
+}
+
+// The standard has a decomposition prevail, and the stated price is there to check it by.
+fn check_stated_price(budget: Budget, concept: Concept, cost: Breakdown, edit problems: Problems) {
+  :given(stated) = concept.price else return
+  total = cost.total else return
+  if stated.is_zero() { return }  // Some programs write 0 for any price that they don't work out.
+
+  if concept.lines.is_empty() {
+    if concept.is_chapter() {
+      problems.warn(
+        concept.source_line,
+        "chapter {concept.code} has no lines, so its stated price is used",
+      )
+    }
+
+    return
+  }
+
+  // Programs differ on whether a stated price includes indirect costs.
+  as_part = pricing.unit_price(concept, total, false, budget.terms)
+  as_item = pricing.item_price(concept, total, budget.terms)
+  if agrees(stated, as_part) { return }
+  if not concept.is_chapter()
+      and (agrees(stated, as_item.direct) or agrees(stated, as_item.price)) {
+    return
+  }
+
+  problems.warn(
+    concept.source_line,
+    "{concept.code} states a price of {stated.text()}, but its lines give {as_part.text()}, which is used",
+  )
+}
+
+pub fn agrees(stated: Number, computed: Number) -> Bool {
+  stated.rounded(computed.places) == computed
+}
+
+fn check_line(budget: Budget, costs: [Breakdown], id: Id, at: Size, edit problems: Problems) {
+  parent = budget.concepts[id]
+  line = parent.lines[at]
+  rows = costs[id].rows
+  part_id = line.concept else return  // The reader has reported it.
+  part = budget.concepts[part_id]
+  subject = "{line.code} in {parent.code}"
+  if part.kind is :percentage(mask) {
+    if line.yield is :absent {
+      problems.error(line.source_line, "the percentage {subject} has no rate")
+    }
+
+    if not rows[..at].any(row => covers(mask, row.code)) {
+      problems.warn(line.source_line, "the percentage {subject} covers no earlier line")
+    }
+  } else if has_no_price(part) {
+    problems.error(line.source_line, "{subject} has neither a price nor a decomposition")
+  } else if is_lost(costs[part_id].total, rows[at].price) {
+    problems.warn(line.source_line, "the price of {subject} rounds to zero")
+  }
+
+  if line.factor.number()?.is_zero() != true and is_lost(line.yield.number(), rows[at].quantity) {
+    problems.warn(line.source_line, "the quantity of {subject} rounds to zero")
+  }
+}
+
+pub fn has_no_price(concept: Concept) -> Bool {
+  concept.lines.is_empty() and concept.price is :absent and not concept.is_damaged
+}
+
+fn is_lost(before: Number?, after: Number?) -> Bool {
+  before?.is_zero() == false and after?.is_zero() == true
+}

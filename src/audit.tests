@@ -1,0 +1,59 @@
+import ./helpers { budget_of }
+
+// Takes a file's lines.
+fn findings(lines: [Str]) -> List<Text> {
+  budget = budget_of(lines.join("\n"))
+  var problems = Problems()
+  check(budget, pricing.price_all(budget), edit problems)
+  problems.messages()
+}
+
+test "every line of a cycle is reported, and no line that only leads to one" {
+  expect findings([
+    `~C|R##|~C|A|~C|B|~C|C|~D|R|A|`,
+    `~D|A|B|`,
+    `~D|B|C|`,
+    `~D|C|A|`,
+    `~C|S|~D|S|S|`,
+  ])
+    == [
+      "2: error: circular reference: A -> B -> C -> A",
+      "3: error: circular reference: B uses C, which leads back to it",
+      "4: error: circular reference: C uses A, which leads back to it",
+      "5: error: circular reference: S -> S",
+    ]
+}
+
+test "a part that's used twice isn't a cycle" {
+  expect findings([`~C|A|~C|B|~C|C|||1|~D|A|B\\\C\\\C|~D|B|C|`]).is_empty()
+}
+
+test "a missing price or rate is an error where it's used" {
+  expect findings([`~C|A|~C|B|~C|UNUSED|~C|%|`, `~D|A|B\\1\`, `%|`]) == [
+    "2: error: B in A has neither a price nor a decomposition",
+    "3: error: the percentage % in A has no rate",
+  ]
+}
+
+test "a stated price is checked, with or without indirect costs" {
+  rest = `~K||10|~C|B|||5|~D|A|B\\2\|`
+  expect findings(["~C|A|||{each("10", "11.00", "10.001", "0", "")}|", rest]).is_empty()
+  expect findings(["~C|A|||10.01|", rest])
+    == ["1: warning: A states a price of 10.01, but its lines give 10.00, which is used"]
+  expect findings(["~C|CH#|||7|"])
+    == ["1: warning: chapter CH has no lines, so its stated price is used"]
+}
+
+test "a line that comes to nothing by accident gets a warning" {
+  expect findings([
+    `~C|A|~C|B|||0.004|~C|C|||5|~C|MO%|`,
+    `~D|A|B\\1000\`,
+    `C\\0.0004\C\0\1\C\\0\`,
+    `MO%\\0.1|`,
+  ])
+    == [
+      "2: warning: the price of B in A rounds to zero",
+      "3: warning: the quantity of C in A rounds to zero",
+      "4: warning: the percentage MO% in A covers no earlier line",
+    ]
+}
