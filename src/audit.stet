@@ -107,7 +107,14 @@ fn check_line(budget: Budget, costs: [Breakdown], id: Id, at: Size, edit problem
   }
 }
 
-pub fn has_no_price(concept: Concept) -> Bool {
+// A concept that no line uses needs no price, until a report asks for it.
+pub fn require_price(concept: Concept, edit problems: Problems) {
+  if has_no_price(concept) {
+    problems.error(concept.source_line, "{concept.code} has neither a price nor a decomposition")
+  }
+}
+
+fn has_no_price(concept: Concept) -> Bool {
   concept.lines.is_empty() and concept.price is :absent and not concept.is_damaged
 }
 

@@ -1,0 +1,40 @@
+// A budget that has been read, priced and checked. Every report prints from one of these, and so
+// they all show the same figures.
+import ./audit
+import ./breakdown { Breakdown }
+import ./budget { Budget, Concept, Id }
+import ./number { Number }
+import ./pricing
+import ./problems { Problems }
+import ./reader
+
+pub type Estimate { pub readonly budget: Budget, pub readonly costs: List<Breakdown> }
+
+pub fn Estimate.read(bytes: [u8], edit problems: Problems) -> Estimate {
+  budget = reader.read(bytes, edit problems)
+  costs = pricing.price_all(budget)
+  audit.check(budget, costs, edit problems)
+  Estimate { budget, costs }
+}
+
+pub fn Estimate.price_of(self, id: Id, in_chapter: Bool) -> Number? {
+  pricing.unit_price(@budget.concepts[id], try @costs[id].total, in_chapter, @budget.terms)
+}
+
+// Lists `start` and what's below it, parents first, by the lines for which `follows(parent, part)`
+// is true. Each concept is listed once, so neither sharing nor a cycle makes the list grow.
+pub fn Estimate.outline(self, start: Id, follows: fn(Concept, Concept) -> Bool) -> List<Id> {
+  var listed = Set<Id>(), pending: List<Id> = [start]
+  while pending.pop() is some(id) {
+    if listed.has(id) { continue }
+    listed.add(id)
+    parent = @budget.concepts[id]
+    for _, line in reverse parent.lines {
+      if line.concept is some(part) and follows(parent, @budget.concepts[part]) {
+        pending.push(part)
+      }
+    }
+  }
+
+  listed.keys()
+}
