@@ -67,10 +67,11 @@ pub fn Table.text(self) -> Text {
 }
 
 // A row for each line of a concept's decomposition. The caller adds the totals.
-pub fn lines_table(estimate: Estimate, id: Id) -> Table {
+pub fn lines_table(estimate: Estimate, id: Id, shows_factors: Bool = false) -> Table {
   var table = Table(["Code", "Unit"], "Description", ["Quantity", "Price", "Amount"])
   for at, line in estimate.budget.concepts[id].lines {
     add_line(edit table, estimate, line, estimate.costs[id].rows[at])
+    if shows_factors and factor_note(line) is some(note) { table.add([], note, []) }
   }
 
   table
@@ -93,6 +94,15 @@ fn add_line(edit table: Table, estimate: Estimate, line: Line, row: Row) {
 
     table.add([], "(of {covered})", [])
   }
+}
+
+// Gives the file's own figures, where a quantity is more than just the yield.
+fn factor_note(line: Line) -> Text? {
+  factor = try line.factor.number()
+  if factor == Number.whole(1).rounded(factor.places) { return none }
+
+  yield = if line.yield is :absent { "1" } else { figure(line.yield.number()) }
+  "(yield {yield} × factor {factor.text()})"
 }
 
 // A rate always has at least two decimals, since it's rounded as a percent.

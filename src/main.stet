@@ -3,12 +3,15 @@ import cli
 import io
 import printf
 import ./bill
+import ./budget { Id }
 import ./estimate { Estimate }
+import ./expansion
 import ./problems { Problems, Unreadable }
 
 // Prices a FIEBDC-3 (BC3) construction budget. A FILE of - is standard input.
 type Command =
-  | bill(file: cli.FileOrDash)  // print the bill of quantities
+  | bill(file: cli.FileOrDash)                // print the bill of quantities
+  | expand(file: cli.FileOrDash, code: Text)  // show how a concept's price arose
 
 Command is cli.Cli
 
@@ -18,7 +21,7 @@ const lost_output: u8 = 3
 
 fn Command.input(self) -> cli.FileOrDash {
   match self {
-    :bill(file) => file
+    :bill(file) | :expand(file, _) => file
   }
 }
 
@@ -26,7 +29,14 @@ fn report_for(command: Command, bytes: [u8], edit problems: Problems) -> Text {
   estimate = Estimate.read(bytes, edit problems)
   match command {
     :bill(_) => bill.text(estimate, edit problems)
+    :expand(_, code) => expansion.text(estimate, find(estimate, code), edit problems)
   }
+}
+
+data UnknownCode { code: Text }
+
+fn find(estimate: Estimate, code: Str) -> Id {
+  estimate.budget.find(code) else fail UnknownCode { code }
 }
 
 fn main() -> u8 {
@@ -37,8 +47,13 @@ fn main() -> u8 {
   }
 
   var problems = Problems()
-  report = report_for(command, bytes, edit problems) catch Unreadable(fault) {
-    problems.error(fault.line, fault.message)
+  report = report_for(command, bytes, edit problems) catch e {
+    match e {
+      Unreadable(fault) => problems.error(fault.line, fault.message)
+      UnknownCode(unknown) =>
+        return io.report(bad_request, "bc3: no concept has the code {unknown.code}")
+    }
+
     ""
   }
 

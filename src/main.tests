@@ -4,6 +4,7 @@ import server/scenarios { CommandResult, run_command, start_command, write_file 
 
 const garage: Str = embed "../examples/garage.bc3"
 const garage_bill: Str = embed "../test/garage.bill.txt"
+const garage_wall: Str = embed "../test/garage.wall.txt"
 
 fn with_tool(scene: fn()) {
   scenarios.run(main, autostart: false, files: [("garage.bc3", garage)], scene)
@@ -73,6 +74,36 @@ test "a file's text can't control the terminal" with scenarios {
     result =
       run_command("bill -", input: "~C|R##||\x1b[2J|~C|A|\x1b[1m|\x1b[1m|1|~D|R|A\\\\\\\x1b[31m|")
     expect not (result.stdout + result.stderr).has('\x1b')
+  })
+}
+
+test "a price is expanded down to its simple parts" with scenarios {
+  with_tool(() => {
+    expect run_command("expand garage.bc3 MURO") == CommandResult { stdout: garage_wall }
+    whole = run_command("expand garage.bc3 GARAJE##")
+    expect whole.stdout.contains(garage_wall) and has_row(whole, "Total 2,242.99")
+    expect has_row(whole, "Stated price 640") and has_row(whole, "Price per u in a chapter 659.20")
+  })
+}
+
+test "a concept with two roles shows both prices, once" with scenarios {
+  with_tool(() => {
+    input = `~K||10|~C|R##|~C|A|~C|B|~C|C|||5|~D|R|A\\\B|~D|A|B|~D|B|C|`
+    result = run_command("expand - R", input: input)
+    expect result.stdout.count("Price of B") == 1
+    expect has_row(result, "Price as an ingredient 5.00")
+      and has_row(result, "Price in a chapter 5.50")
+  })
+}
+
+test "expanding what has no price says so" with scenarios {
+  with_tool(() => {
+    expect run_command("expand garage.bc3 NADA")
+      == CommandResult { exit_code: 2, stderr: "bc3: no concept has the code NADA\n" }
+    expect run_command("expand garage.bc3 MO%AUX").stdout.contains("no price of its own")
+
+    result = run_command("expand - A", input: each("~C|A|", "~C|A|||5|~D|A|B|"))
+    expect result.exit_code == 1 and has_row(result, "Price in a chapter ?")
   })
 }
 
