@@ -19,3 +19,5 @@
 ~D|02#|MURO\1\43.92\PUERTA\1\1\|
 ~D|MURO|MOOF\1\0.55\MOPE\1\0.275\PLAD\1.05\52\AMORT\1\0.027\MO%AUX\1\0.025\|
 ~D|AMORT|MOPE\1\1.7\PCEM\1\0.27\PARE\1\1.09\|
+~M|01#\ZANJA|1\1\|5.76|\Lados\2\6\0.4\0.8\\Fondo\1\6\0.4\0.8\|
+~M|02#\MURO|2\1\|43.92|\Lados\2\6\\2.7\\Frente y fondo\2\3.2\\2.7\1\Bruto\\\\\\Puerta\-1\2.4\\2.4\|

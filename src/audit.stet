@@ -1,10 +1,12 @@
 // Explains why concepts have no price, and warns of prices that look wrong.
 import graph { Graph }
 import ./breakdown { Breakdown, covers }
-import ./budget { Budget, Concept, Id }
+import ./budget { Budget, Concept, Id, Line }
+import ./measurement { Sheet }
 import ./number { Number }
 import ./pricing
 import ./problems { Problems }
+import ./terms { Precision }
 
 pub fn check(budget: Budget, costs: [Breakdown], edit problems: Problems) {
   dependencies = pricing.dependencies(budget)
@@ -77,9 +79,7 @@ fn check_stated_price(budget: Budget, concept: Concept, cost: Breakdown, edit pr
   )
 }
 
-pub fn agrees(stated: Number, computed: Number) -> Bool {
-  stated.rounded(computed.places) == computed
-}
+fn agrees(stated: Number, computed: Number) -> Bool { stated.rounded(computed.places) == computed }
 
 fn check_line(budget: Budget, costs: [Breakdown], id: Id, at: Size, edit problems: Problems) {
   parent = budget.concepts[id]
@@ -102,8 +102,24 @@ fn check_line(budget: Budget, costs: [Breakdown], id: Id, at: Size, edit problem
     problems.warn(line.source_line, "the price of {subject} rounds to zero")
   }
 
-  if line.factor.number()?.is_zero() != true and is_lost(line.yield.number(), rows[at].quantity) {
+  if line.measurement() is some(sheet) {
+    check_measurement(line, sheet, budget.terms.precision, edit problems)
+  } else if line.factor.number()?.is_zero() != true
+      and is_lost(line.yield.number(), rows[at].quantity) {
     problems.warn(line.source_line, "the quantity of {subject} rounds to zero")
+  }
+}
+
+// The standard has the rows prevail over the record's total and the decomposition's yield.
+fn check_measurement(line: Line, sheet: Sheet, precision: Precision, edit problems: Problems) {
+  total = sheet.tally(precision).total else return
+  for figure in [sheet.stated, line.yield] {
+    if figure is :given(stated) and not agrees(stated, total) {
+      return problems.warn(
+        sheet.source_line,
+        "{line.code} states a quantity of {stated.text()}, but measures {total.text()}, which is used",
+      )
+    }
   }
 }
 

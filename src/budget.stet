@@ -1,4 +1,5 @@
 // A budget as its file states it, before anything is rounded or priced.
+import ./measurement { Sheet }
 import ./number { Number }
 import ./problems { Problems }
 import ./records { Field }
@@ -42,6 +43,12 @@ pub data Line {
   factor: Figure,
   yield: Figure,
   source_line: Int,
+  sheet: Sheet? = none,
+}
+
+// The sheet that gives the line's quantity, in place of its yield. One with only comments doesn't.
+pub fn Line.measurement(self) -> read Sheet? {
+  if @sheet is some(sheet) and sheet.rows.any(row => row.is_measure()) { sheet } else { none }
 }
 
 // A number in the file. An empty field may have a default, but an invalid one never has.
@@ -75,6 +82,11 @@ pub fn kind_of(code: Str) -> Kind {
 pub fn Concept.is_chapter(self) -> Bool { @kind is :root | :chapter }
 
 pub fn Budget.find(self, code: Str) -> Id? { try @ids.get(without_marks(code)) }
+
+// The code that stands for a synonym. One that isn't defined just loses its marks.
+pub fn Budget.main_code(self, code: Str) -> Text {
+  if @find(code) is some(id) { @concepts[id].code } else { without_marks(code) }
+}
 
 test "a code says what kind of concept it is" {
   expect kind_of("OBRA##") == :root and kind_of("01#") == :chapter and kind_of("I&D#") == :chapter

@@ -1,5 +1,6 @@
 // Helpers that the tests of several modules share.
 import ./budget { Budget, Concept }
+import ./estimate { Estimate }
 import ./number { Number }
 import ./problems { Problems }
 import ./reader
@@ -17,6 +18,16 @@ pub fn problems_reading(text: Str) -> List<Text> {
   var problems = Problems()
   _ = reader.read(text, edit problems)
   problems.messages()
+}
+
+// The quantities of the lines of the concept R, its total, and then the file's problems.
+pub fn outcome_of(text: Str) -> List<Text> {
+  var problems = Problems()
+  estimate = Estimate.read(text, edit problems)
+  cost = estimate.costs[estimate.budget.find("R") else panic("there's no R")]
+  quantities = cost.rows.map(row => shown(row.quantity)).join(" ")
+  var outcome: List<Text> = ["{quantities} cost {shown(cost.total)}"]
+  outcome + problems.messages()
 }
 
 pub fn concept_in(budget: Budget, code: Str) -> Concept {

@@ -7,6 +7,7 @@ import ./breakdown { Row }
 import ./budget { Concept, Id, Line }
 import ./estimate { Estimate }
 import ./number { Number }
+import ./terms { Precision }
 
 const description_width = 44
 const paragraph_width = 90
@@ -71,7 +72,9 @@ pub fn lines_table(estimate: Estimate, id: Id, shows_factors: Bool = false) -> T
   var table = Table(["Code", "Unit"], "Description", ["Quantity", "Price", "Amount"])
   for at, line in estimate.budget.concepts[id].lines {
     add_line(edit table, estimate, line, estimate.costs[id].rows[at])
-    if shows_factors and factor_note(line) is some(note) { table.add([], note, []) }
+    if shows_factors and factor_note(line, estimate.budget.terms.precision) is some(note) {
+      table.add([], note, [])
+    }
   }
 
   table
@@ -97,9 +100,13 @@ fn add_line(edit table: Table, estimate: Estimate, line: Line, row: Row) {
 }
 
 // Gives the file's own figures, where a quantity is more than just the yield.
-fn factor_note(line: Line) -> Text? {
+fn factor_note(line: Line, precision: Precision) -> Text? {
   factor = try line.factor.number()
   if factor == Number.whole(1).rounded(factor.places) { return none }
+
+  if line.measurement() is some(sheet) {
+    return "(measured {figure(sheet.tally(precision).total)} × factor {factor.text()})"
+  }
 
   yield = if line.yield is :absent { "1" } else { figure(line.yield.number()) }
   "(yield {yield} × factor {factor.text()})"

@@ -72,7 +72,13 @@ fn line_places(parent: Concept, precision: Precision) -> (Size, Size) {
 
 fn quantity(line: Line, parent: Concept, precision: Precision) -> Number? {
   (factor_places, places) = line_places(parent, precision)
-  yield = (try or_one(line.yield)).rounded(places)
+  yield = if line.measurement() is some(sheet) {
+    // A measured total has had its own rounding, which a coarser one for yields mustn't undo.
+    (try sheet.tally(precision).total).rounded(max(places, precision.measured))
+  } else {
+    (try or_one(line.yield)).rounded(places)
+  }
+
   with_factor(yield, line.factor, factor_places)
 }
 

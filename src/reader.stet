@@ -1,6 +1,7 @@
 // Builds a Budget from a file's records, which may come in any order.
 import ./budget { Budget, Concept, Figure, Id, Line, kind_of, without_marks }
 import ./encoding
+import ./measurement_reader
 import ./problems { Problems, Unreadable }
 import ./records { Field, Record }
 import ./terms
@@ -28,6 +29,7 @@ pub fn read(bytes: [u8], edit problems: Problems) -> Budget {
     if record.letter == "T" { describe(edit budget, record, edit problems) }
   }
 
+  measurement_reader.attach_all(edit budget, all, edit problems)
   budget
 }
 
@@ -35,7 +37,7 @@ pub fn read(bytes: [u8], edit problems: Problems) -> Budget {
 fn warn_of_skipped(all: [Record], edit problems: Problems) {
   var skipped = Map<Text, List<Int>>()
   for record in all {
-    if record.letter is "V" | "K" | "C" | "D" | "Y" | "T" { continue }
+    if record.letter is "V" | "K" | "C" | "D" | "Y" | "T" | "M" | "N" { continue }
     skipped.get_or_insert(record.letter.first_bytes(12), []).push(record.line)
   }
 
@@ -60,7 +62,7 @@ fn warn_of_skipped(all: [Record], edit problems: Problems) {
 }
 
 // Reports a record that breaks off within the `count` fields that are read from it.
-fn check_whole(record: Record, count: Size, edit problems: Problems) -> Bool {
+pub fn check_whole(record: Record, count: Size, edit problems: Problems) -> Bool {
   if not record.is_cut_within(count) { return true }
   problems.error(record.line, "the ~{record.letter} record breaks off without a closing |")
   false
@@ -165,11 +167,7 @@ fn read_lines(budget: Budget, field: Field, parent: Str, edit problems: Problems
     }
 
     lines.push(Line {
-      code: if concept is some(id) {
-        budget.concepts[id].code
-      } else {
-        without_marks(written.text)
-      },
+      code: budget.main_code(written.text),
       concept,
       factor: Figure.read(group[1], "factor", edit problems),
       yield: Figure.read(group[2], "yield", edit problems),

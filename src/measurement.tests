@@ -1,0 +1,37 @@
+import ./helpers { outcome_of }
+
+const one_item = `~C|R##|~C|A|||100|~D|R|A|`
+
+test "each row is rounded, and empty dimensions are left out of its product" {
+  expect outcome_of(one_item + `~M|R\A|||\Note\\\\\\\2\1.255\\0.25\\\\0.5\0.01\\\\-1\0.1|`)
+    == ["0.540 cost 54.00"]  // 2 × 1.26 × 0.25, then 0.005 rounded up, then -0.1
+  expect outcome_of(one_item + `~M|R\A|||\\2\3\0\4|`) == ["0.000 cost 0.00"]
+}
+
+test "counts, dimensions, rows and the total each have their own precision" {
+  declared = `~K|||0\2\\\\\\\\0\3\1\2\2\EUR|`
+  expect outcome_of(declared + one_item + `~M|R\A|||\\1.5\0.1224\\\\\1\0.005|`)
+    == ["0.3 cost 30.00"]
+}
+
+test "subtotals aren't counted again" {
+  expect outcome_of(one_item + `~M|R\A|||\\2\\\\1\\2\\\\\\3\\\\2\\5|`) == ["5.000 cost 500.00"]
+}
+
+test "a record with no figures gives its total, or else nothing" {
+  expect outcome_of(one_item + `~M|R\A||7.125|\Note|`) == ["7.130 cost 713.00"]
+  expect outcome_of(one_item + `~M|R\A|||\Note|`) == ["1.000 cost 100.00"]
+}
+
+test "the rows prevail over a stated quantity, with a warning" {
+  stated = each(`~D|R|A\2\9|~M|R\A||3|`, `~D|R|A\2\3|~M|R\A||9|`)
+  expect outcome_of(`~C|R##|~C|A|||100|` + stated + `\\3|`) == [
+    "6.000 cost 600.00",
+    "1: warning: A states a quantity of 9, but measures 3.00, which is used",
+  ]
+}
+
+test "a row that can't be read leaves no quantity" {
+  outcome = outcome_of(one_item + `~M|R\A||5|` + each(`\\2\x|`, `9\\5|`, `\\2\2.`))
+  expect outcome[0] == "? cost ?" and outcome[1].starts_with("1: error")
+}
