@@ -112,7 +112,19 @@ fn check_line(budget: Budget, costs: [Breakdown], id: Id, at: Size, edit problem
 
 // The standard has the rows prevail over the record's total and the decomposition's yield.
 fn check_measurement(line: Line, sheet: Sheet, precision: Precision, edit problems: Problems) {
-  total = sheet.tally(precision).total else return
+  tally = sheet.tally(precision)
+  for at, outcome in tally.outcomes {
+    :unsolved(fault) = outcome else continue
+    source_line = sheet.rows[at].source_line
+    message = "a formula for {line.code} can't be worked out, since {fault.reason}"
+    if tally.total is none {
+      problems.error(source_line, message)
+    } else {
+      problems.warn(source_line, "{message}, so the stated total is used")
+    }
+  }
+
+  total = tally.total else return
   for figure in [sheet.stated, line.yield] {
     if figure is :given(stated) and not agrees(stated, total) {
       return problems.warn(

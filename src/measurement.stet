@@ -1,5 +1,6 @@
 // Measurement sheets, which work a quantity out from counts and dimensions.
 import ./budget { Figure }
+import ./formula
 import ./number { Number }
 import ./terms { Precision }
 
@@ -12,6 +13,7 @@ pub data Sheet {
 
 pub type RowKind =
   | plain          // the product of its figures, or a comment if it has none
+  | formula        // its comment is a formula, for this row and the plain ones after it
   | subtotal       // of the rows since the last subtotal
   | running_total  // of all the rows above
   | lump(Figure)   // the total of a record that has no figures
@@ -20,28 +22,43 @@ pub type RowKind =
 // `figures` has the count, the length, the width and the height.
 pub data Row { kind: RowKind, comment: Text = "", figures: List<Figure> = [], source_line: Int }
 
+// Whether the row adds to the sheet's total.
 pub fn Row.is_measure(self) -> Bool {
+  has_figures = @figures.any(figure => figure is not :absent)
   match @kind {
-    :plain => @figures.any(figure => figure is not :absent)
+    :plain => has_figures
+    :formula => has_figures or not is_for_later_rows(@comment)
     :subtotal | :running_total => false
     :lump(_) | :unreadable => true
   }
 }
 
-// What a row comes to. A number is none if it can't be worked out.
-pub type Outcome = comment | partial(Number?) | subtotal(Number?)
+fn is_for_later_rows(expression: Str) -> Bool {
+  _ = formula.evaluate(expression, [none, none, none, none], 0) catch fault {
+    return fault is :empty_variable or expression.is_empty()
+  }
 
+  false
+}
+
+// What a row comes to. A number is none if it depends on one that can't be read or worked out.
+pub type Outcome = comment | partial(Number?) | subtotal(Number?) | unsolved(formula.Fault)
+
+// If a formula is unsolved, the total is the one that the file states, if any.
 pub data Tally { outcomes: List<Outcome>, total: Number? }
 
 pub fn Sheet.tally(self, precision: Precision) -> Tally {
   zero = Number.zero(precision.partial)
   var outcomes = List<Outcome>(), running: Number? = zero, section: Number? = zero
+  var expression: Str = ""
   for row in @rows {
+    if row.kind is :formula { expression = row.comment }
     if row.is_measure() {
-      partial = partial_of(row, precision)
+      outcome = measure(row, expression, precision)
+      partial = if outcome is :partial(number) { number } else { none }
       running = sum(running, partial)
       section = sum(section, partial)
-      outcomes.push(:partial(partial))
+      outcomes.push(outcome)
     } else if row.kind is :subtotal | :running_total {
       outcomes.push(:subtotal(if row.kind is :subtotal { section } else { running }))
       section = zero
@@ -50,21 +67,33 @@ pub fn Sheet.tally(self, precision: Precision) -> Tally {
     }
   }
 
-  Tally { outcomes, total: running?.rounded(precision.measured) }
+  is_readable = not outcomes.has(:partial(none))
+  total = if is_readable { running else @stated.number() } else { none }
+  Tally { outcomes, total: total?.rounded(precision.measured) }
 }
 
 fn sum(left: Number?, right: Number?) -> Number? { (try left).plus(try right) }
 
-fn partial_of(row: Row, precision: Precision) -> Number? {
-  if row.kind is :lump(total) { return total.number()?.rounded(precision.measured) }
-  if row.kind is :unreadable or row.figures.has(:invalid) { return none }
+// `expression` is the formula in force, which is empty if there's none.
+fn measure(row: Row, expression: Str, precision: Precision) -> Outcome {
+  if row.kind is :lump(total) { return :partial(total.number()?.rounded(precision.measured)) }
+  if row.kind is :unreadable or row.figures.has(:invalid) { return :partial(none) }
+
+  figures = row.rounded_figures(precision)
+  if not expression.is_empty() {
+    value = formula.evaluate(expression, figures, precision.partial) catch fault {
+      return :unsolved(fault)
+    }
+
+    return :partial(value)
+  }
 
   var product = Number.whole(1)
-  for figure in row.rounded_figures(precision) {
+  for figure in figures {
     if figure is some(given) { product = product.times(given) }
   }
 
-  product.rounded(precision.partial)
+  :partial(product.rounded(precision.partial))
 }
 
 pub fn Row.rounded_figures(self, precision: Precision) -> List<Number?> {

@@ -35,3 +35,16 @@ test "a row that can't be read leaves no quantity" {
   outcome = outcome_of(one_item + `~M|R\A||5|` + each(`\\2\x|`, `9\\5|`, `\\2\2.`))
   expect outcome[0] == "? cost ?" and outcome[1].starts_with("1: error")
 }
+
+test "a formula holds until the next one, and isn't multiplied by the count" {
+  rows = `\\2\3\\\3\a+b\2\3\\\\Note\\\\\\\4\3\\\3\a/b\\\\\\\1\4\\\3\0.5*3\\\\\3\\2\2\\\`
+  expect outcome_of(one_item + `~M|R\A|||` + rows + "|")
+    == ["23.750 cost 2,375.00"]  // 6 + 5 + 7 + 0.25 + 1.5 + 4
+}
+
+test "a formula that can't be worked out gives way to the stated total, and never to zero" {
+  fault = "a formula for A can't be worked out, since a fractional power has no exact value"
+  expect outcome_of(one_item + `~M|R\A||2.41|\\1\\\\3\a^0.5\2|`)
+    == ["2.410 cost 241.00", "1: warning: {fault}, so the stated total is used"]
+  expect outcome_of(one_item + `~M|R\A|||\\1\\\\3\a^0.5\2|`) == ["? cost ?", "1: error: {fault}"]
+}

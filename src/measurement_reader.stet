@@ -126,6 +126,7 @@ fn read_row(group: [Field], edit problems: Problems) -> Row {
     "" | "0" => :plain
     "1" => :subtotal
     "2" => :running_total
+    "3" => :formula
     else => {
       problems.error(group[0].line, "\"{group[0].text}\" isn't a known kind of measurement row")
       :unreadable

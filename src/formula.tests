@@ -1,0 +1,44 @@
+import ./helpers { number }
+
+fn value(formula: Str) -> Text {
+  evaluate(formula, [number("2"), number("3"), number("0.5"), none], 2).text()
+}
+
+test "operators have their usual precedence" {
+  expect value("a + B*c - 1") == "2.50" and value("(a+b) / -c") == "-10.00"
+  expect value("12/a/b") == "2.00" and value("10-a-b") == "5.00"
+  expect value("-a^2") == "-4.00" and value("a^b^2") == "512.00" and value("a^-2") == "0.25"
+  expect value("p*10^7") == "31,415,926.00"
+}
+
+test "a formula is rounded only at its end" {
+  expect value("1/3*3") == "1.00" and value("0.025/3*3") == "0.03" and value("2/3") == "0.67"
+}
+
+test "what can't be worked out exactly is refused" {
+  expect value(each("", "a b", "(a", "a)", "a*", "cos(a)", "1,5", "1.2.3")) fails :malformed
+  expect value("a*d") fails :empty_variable
+  expect value(each("1/(a-2)", "0^-1", "1/(1/0)")) fails :division_by_zero
+  expect value("a^c") fails :fractional_power
+  expect value("9^9^9^9") fails :too_large
+  expect value("(".repeat(5000)) fails :too_large
+}
+
+table Token | text: Str {
+  a         | "a"
+  d         | "d"
+  zero      | "0"
+  nine      | "9"
+  half      | ".5"
+  plus      | "+"
+  minus     | "-"
+  times     | "*"
+  over      | "/"
+  power     | "^"
+  open      | "("
+  close     | ")"
+}
+
+test "any formula gives a value or a fault" (tokens: List<Token>) {
+  _ = value(tokens.map(token => token.text).join("")) catch _ { "" }
+}
