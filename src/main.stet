@@ -7,11 +7,13 @@ import ./budget { Id }
 import ./estimate { Estimate }
 import ./expansion
 import ./problems { Problems, Unreadable }
+import ./takeoff
 
 // Prices a FIEBDC-3 (BC3) construction budget. A FILE of - is standard input.
 type Command =
-  | bill(file: cli.FileOrDash)                // print the bill of quantities
-  | expand(file: cli.FileOrDash, code: Text)  // show how a concept's price arose
+  | bill(file: cli.FileOrDash)                 // print the bill of quantities
+  | expand(file: cli.FileOrDash, code: Text)   // show how a concept's price arose
+  | measure(file: cli.FileOrDash, code: Text)  // show how an item's quantities arose
 
 Command is cli.Cli
 
@@ -21,7 +23,7 @@ const lost_output: u8 = 3
 
 fn Command.input(self) -> cli.FileOrDash {
   match self {
-    :bill(file) | :expand(file, _) => file
+    :bill(file) | :expand(file, _) | :measure(file, _) => file
   }
 }
 
@@ -30,6 +32,7 @@ fn report_for(command: Command, bytes: [u8], edit problems: Problems) -> Text {
   match command {
     :bill(_) => bill.text(estimate, edit problems)
     :expand(_, code) => expansion.text(estimate, find(estimate, code), edit problems)
+    :measure(_, code) => takeoff.text(estimate.budget, find(estimate, code))
   }
 }
 

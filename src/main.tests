@@ -5,6 +5,7 @@ import server/scenarios { CommandResult, run_command, start_command, write_file 
 const garage: Str = embed "../examples/garage.bc3"
 const garage_bill: Str = embed "../test/garage.bill.txt"
 const garage_wall: Str = embed "../test/garage.wall.txt"
+const garage_sheet: Str = embed "../test/garage.sheet.txt"
 
 fn with_tool(scene: fn()) {
   scenarios.run(main, autostart: false, files: [("garage.bc3", garage)], scene)
@@ -104,6 +105,24 @@ test "expanding what has no price says so" with scenarios {
 
     result = run_command("expand - A", input: each("~C|A|", "~C|A|||5|~D|A|B|"))
     expect result.exit_code == 1 and has_row(result, "Price in a chapter ?")
+  })
+}
+
+test "a sheet is shown for an item or its chapter" with scenarios {
+  with_tool(() => {
+    expect run_command("measure garage.bc3 {each("MURO", "02")}")
+      == CommandResult { stdout: garage_sheet }
+    expect run_command("measure garage.bc3 PUERTA").stdout == "PUERTA has no measurements.\n"
+  })
+}
+
+test "a sheet shows its subtotals, and a total that isn't its own" with scenarios {
+  with_tool(() => {
+    rows = `\\1\\\\1\\\\\\\\2\\\\1\\\\\\2\\\\\\3\a^0.5\2`
+    result = run_command("measure - A", input: `~C|R##|~C|A|||1|~D|R|A|~M|R\A||4.41|` + rows + "|")
+    expect has_row(result, "Subtotal 1.00") and has_row(result, "Subtotal 2.00")
+    expect has_row(result, "Running total 3.00") and has_row(result, "Formula: a^0.5 2.00 ?")
+    expect has_row(result, "Total, as stated 4.41")
   })
 }
 
