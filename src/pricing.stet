@@ -1,13 +1,21 @@
 // Prices every concept once, parts first, and chooses the precision of each stage.
 import graph { Graph }
 import ./breakdown { Breakdown, Entry }
-import ./budget { Budget, Concept, Figure, Line }
+import ./budget { Budget, Concept, Figure, Id, Line }
 import ./number { Number }
 import ./terms { Precision, Terms }
 
 // Returns each concept's breakdown, by its id. A concept with no lines has no rows, and its total
 // is the price that the file states.
 pub fn price_all(budget: Budget) -> List<Breakdown> {
+  claim result.size == budget.concepts.size
+  claim every id in 0..result.size { adds_up(budget.concepts[id], result[id]) }
+  claim every group: List<Id> {
+    if is_unfounded(budget, group) {
+      every id in group { result[id].total is none }
+    }
+  }
+
   // On a cycle, the first concept to be reached finds a part with no total yet. So it has none
   // itself, and nor has any other that depends on it.
   var costs = List.filled(budget.concepts.size, Breakdown { rows: [], total: none })
@@ -15,6 +23,14 @@ pub fn price_all(budget: Budget) -> List<Breakdown> {
 
   // allow(slow-guard): it checks the ids once, in less time than the search takes.
   for id in dependencies(budget).postorder(every_id) {
+    invariant costs.size == budget.concepts.size
+    invariant every each in 0..costs.size { adds_up(budget.concepts[each], costs[each]) }
+    invariant every group: List<Id> {
+      if is_unfounded(budget, group) {
+        every member in group { costs[member].total is none }
+      }
+    }
+
     costs[id] = cost_of(budget, budget.concepts[id], costs)
   }
 
@@ -31,6 +47,11 @@ pub fn dependencies(budget: Budget) -> Graph {
 }
 
 fn cost_of(budget: Budget, concept: Concept, costs: [Breakdown]) -> Breakdown {
+  claim adds_up(concept, result)
+  claim every line in concept.lines {
+    if lacks_price(budget, line, costs) { result.total is none }
+  }
+
   precision = budget.terms.precision
   places = if concept.is_chapter() { precision.chapter_amount } else { precision.line_amount }
   entries = concept.lines.map(line => entry_for(budget, concept, line, costs))
@@ -41,6 +62,8 @@ fn cost_of(budget: Budget, concept: Concept, costs: [Breakdown]) -> Breakdown {
 }
 
 fn entry_for(budget: Budget, parent: Concept, line: Line, costs: [Breakdown]) -> Entry {
+  claim if lacks_price(budget, line, costs) { result.basis == :unit_price(none) }
+
   precision = budget.terms.precision
   id = line.concept else return Entry {
     code: line.code,
@@ -118,4 +141,41 @@ pub fn item_price(concept: Concept, total: Number, terms: Terms) -> ItemPrice {
   )
   indirect = direct.times(terms.indirect_percent.hundredth()).rounded(precision.line_amount)
   ItemPrice { direct, indirect, price: direct.plus(indirect).rounded(precision.item_price) }
+}
+
+// The terms of the claims.
+
+// Whether each concept in `group` uses a code that isn't defined, or another concept in the group.
+// Any cycle is such a group, as is a concept with a missing reference, and they still are with all
+// that depends on them added.
+pub spec fn is_unfounded(budget: Budget, group: [Id]) -> Bool {
+  every id in group {
+    id < budget.concepts.size and any line in budget.concepts[id].lines {
+      if line.concept is some(part) { group.has(part) and takes_price(budget, part) } else { true }
+    }
+  }
+}
+
+// A percentage has no lines and no price of its own, so no cycle goes through one.
+pub spec fn takes_price(budget: Budget, id: Id) -> Bool {
+  id < budget.concepts.size and budget.concepts[id].kind is not :percentage(_)
+}
+
+spec fn lacks_price(budget: Budget, line: Line, costs: [Breakdown]) -> Bool {
+  if line.concept is some(part) {
+    takes_price(budget, part) and part < costs.size and costs[part].total is none
+  } else {
+    true
+  }
+}
+
+// Whether a decomposition's total, if it has one, is the sum of an amount for each of its lines.
+pub spec fn adds_up(concept: Concept, cost: Breakdown) -> Bool {
+  concept.lines.is_empty()
+    or if cost.total is some(total) {
+      cost.rows.size == concept.lines.size
+        and breakdown.is_sum_of(total, cost.rows, "", total.places)
+    } else {
+      true
+    }
 }
