@@ -126,10 +126,16 @@ fn modeled(price: i128?, places: Decimals) -> Text {
   decimal.text(known / i128(Int(10).pow(6 - places)), places).with_commas()
 }
 
-// `wild` may be a missing reference, or close a cycle. Twelve lines keep the model within an i128.
-test "prices agree with the model" (generated: Job, wild: Use?) {
+// Random lines seldom nest, so `spine` gives the yields of a chain down from the root. `wild` may
+// be a missing reference, or close a cycle. Twelve more lines keep the model within an i128.
+test "prices agree with the model" (generated: Job, spine: [Stated?; 5], wild: Use?) {
   var lines = generated.lines.filter(line => line.parent < Int(line.child) < Int(Code.undefined))
   lines.truncate(12)
+  for parent, link in spine {
+    yield = link else continue
+    lines.insert(0, Use { parent, child: Code.all[parent + 1], factor: none, yield, sheet: none })
+  }
+
   if wild is some(line) { lines.push(line) }
   job = Job { ..generated, lines }
 
