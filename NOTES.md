@@ -13,9 +13,36 @@ from another program has been tried. These readings can move a total, and should
 ## Rules that must always hold
 1. My figures are exact. Nothing is lost but by rounding to the decimals that my file declares, and
    a half goes away from zero.
-2. Every total is the sum of the amounts printed above it.
+2. The total of a chapter or a decomposition is the sum of the amounts printed above it.
 3. A percentage takes its share of the earlier lines that it covers, and of no others.
 4. A missing or circular reference is never priced, as zero or as anything else, and nor is whatever
    depends on it. I'm told which line of the file is at fault.
 5. When I expand a price, I see the same figures that the bill used.
 6. I'm told about every kind of record that was skipped.
+
+## Other rules
+- An empty factor or yield is 1. A percentage with no rate is an error, and so is a concept that's
+  used but has neither a price nor lines. A price written as 0 is a price.
+- A chapter with no lines takes its stated price, with a warning unless that's 0.
+- A stated price of 0 isn't compared with its decomposition. Any other may agree with or without
+  indirect costs.
+- A number has digits, a sign and a point. One with a comma or an exponent is an error.
+- Codes are case-sensitive. A mask is compared with a concept's main code, even on a line that uses a
+  synonym. A code that ends with `#` is a chapter, even if it has `%` or `&` in it.
+- A percentage that covers no line, and a price or a yield that rounds to zero, get a warning.
+- A later `~C` updates the fields that it fills, and a later `~D`, `~M` or `~K` replaces the earlier
+  one, each with a warning.
+- Text after a record's last `|` is ignored. If it stands where a field that affects a price should
+  be, the record counts as cut short, which is an error.
+- A fault in `~K` stops every report. It may declare up to 99 decimals.
+- A bill needs exactly one root (`##`), and warns of any chapter that it doesn't reach. The other
+  commands need no root, so they work on price books.
+- A chapter or a part that's used twice is counted each time, and its table is printed once.
+- A measurement's position is only used if its code is on several lines. One that fits no single line
+  is an error, and leaves the chapters that it may have been meant for unpriced.
+- A measured quantity keeps at least the decimals of its sheet's total. In a row, an empty dimension
+  is left out of the product, and a 0 makes it 0.
+- A formula can't be worked out if it's malformed, uses an empty figure, divides by zero, nests over
+  200 deep or has a power of over 4,096 bits. That's a warning if the sheet states a total, and
+  otherwise an error. A sheet that `~N` has added to has no stated total.
+- Skipped records get one warning for each kind, with a count and the first one's line.
