@@ -1,4 +1,5 @@
 // Compares whole files with a slow model, which shares no code with the program.
+import big { Integer }
 import decimal
 import ./bill
 import ./helpers { shown }
@@ -55,19 +56,25 @@ fn Job.file(self) -> Text {
 }
 
 // The model counts in millionths.
-fn millionths(value: Stated) -> i128 { i128(value) * 100 }
+fn millionths(value: Stated) -> Integer { Integer.from_int(value * 100) }
 
 // Rounds a product of two values, which is in millionths of millionths.
-fn product(left: i128, right: i128, places: Int) -> i128 {
-  exact = left * right
-  step = i128(Int(10).pow(12 - places))
-  steps = if exact < 0 { -((-exact + step / 2) / step) } else { (exact + step / 2) / step }
-  steps * step / 1_000_000
+fn product(left: Integer, right: Integer, places: Int) -> Integer {
+  step = Int(10).pow(12 - places)
+  exact = left.mul(right)
+  steps = divided(exact.abs().add_int(step / 2), step)
+  divided(steps.mul_int(step * exact.sign()), 1_000_000)
 }
 
-fn round(value: i128, places: Int) -> i128 { product(value, 1_000_000, places) }
+fn divided(value: Integer, divisor: Int) -> Integer {
+  value.div_rem_truncated(Integer.from_int(divisor))?.quotient else panic("the divisor isn't zero")
+}
 
-fn Job.quantity(self, line: Use) -> i128 {
+fn round(value: Integer, places: Int) -> Integer {
+  product(value, Integer.from_int(1_000_000), places)
+}
+
+fn Job.quantity(self, line: Use) -> Integer {
   [drc, _, _, dfs, drs, _, _, _, _, dn, dd, ds, dsp, _] = @places
   in_chapter = line.parent <= 1
   var places: Int = if in_chapter { drc } else { drs }
@@ -75,9 +82,9 @@ fn Job.quantity(self, line: Use) -> i128 {
   if line.child.mask is not none {
     places += 2
   } else if line.sheet is some(rows) {
-    var sum: i128 = 0
+    var sum = Integer.from_int(0)
     for (count, length) in rows {
-      sum += product(round(millionths(count), dn), round(millionths(length), dd), dsp)
+      sum = sum.add(product(round(millionths(count), dn), round(millionths(length), dd), dsp))
     }
 
     yield = round(sum, ds)
@@ -88,12 +95,12 @@ fn Job.quantity(self, line: Use) -> i128 {
   product(factor, round(yield, places), places)
 }
 
-fn Job.price(self, code: Code, in_chapter: Bool, above: [Code]) -> i128? {
+fn Job.price(self, code: Code, in_chapter: Bool, above: [Code]) -> Integer? {
   if code is :undefined or above.has(code) { return none }
 
   [_, dc, _, _, _, _, duo, di, des, _, _, _, _, dec] = @places
   is_chapter = code is :root | :chapter
-  var amounts = List<(Code, i128)>()
+  var amounts = List<(Code, Integer)>()
   for line in @lines.filter(line => line.parent == Int(code)) {
     price = if line.child.mask is some(mask) {
       total(amounts.filter(((earlier, _)) => earlier.text.starts_with(mask)))
@@ -112,22 +119,25 @@ fn Job.price(self, code: Code, in_chapter: Bool, above: [Code]) -> i128? {
   }
 
   direct = if is_simple { round(cost, duo) } else { cost }
-  round(direct + product(direct, i128(@indirect), di), duo)
+  round(direct.add(product(direct, Integer.from_int(@indirect), di)), duo)
 }
 
-fn total(amounts: [(Code, i128)]) -> i128 {
-  var sum: i128 = 0
-  for (_, amount) in amounts { sum += amount }
+fn total(amounts: [(Code, Integer)]) -> Integer {
+  var sum = Integer.from_int(0)
+  for (_, amount) in amounts { sum = sum.add(amount) }
   sum
 }
 
-fn modeled(price: i128?, places: Decimals) -> Text {
+fn modeled(price: Integer?, places: Decimals) -> Text {
   known = price else return "?"
-  decimal.text(known / i128(Int(10).pow(6 - places)), places).with_commas()
+  digits = divided(known.abs(), Int(10).pow(6 - places)).decimal().pad_start(places + 1, '0')
+  point = digits.size - places
+  sign = if known.negative { "-" } else { "" }
+  "{sign}{digits[..point].with_commas()}.{digits[point..]}".trim_suffix(".")
 }
 
 // Random lines seldom nest, so `spine` gives the yields of a chain down from the root. `wild` may
-// be a missing reference, or close a cycle. Twelve more lines keep the model within an i128.
+// be a missing reference, or close a cycle. Twelve more lines keep the model quick.
 test "prices agree with the model" (generated: Job, spine: [Stated?; 5], wild: Use?) {
   var lines = generated.lines.filter(line => line.parent < Int(line.child) < Int(Code.undefined))
   lines.truncate(12)
