@@ -30,13 +30,74 @@ data Use {
   sheet: [(Stated, Stated); 2]?,
 }
 
-// `places` is the third field of ~K.
-data Job { places: [Decimals; 14], indirect: Stated, prices: [Stated; 6], lines: List<Use> }
+// The field of ~K that declares the precisions. Only the first has DP apart from DI.
+type Declared = first([Decimals; 8]) | third([Decimals; 14])
+
+data Job { declared: Declared, indirect: Stated, prices: [Stated; 6], lines: List<Use> }
+
+// The decimals of each stage, by the standard's names.
+data Stages {
+  dn: Int,
+  dd: Int,
+  dsp: Int,
+  ds: Int,
+  dfs: Int,
+  drs: Int,
+  drc: Int,
+  di: Int,
+  dp: Int,
+  des: Int,
+  dec: Int,
+  duo: Int,
+  dm: Int,
+}
+
+fn Job.stages(self) -> Stages {
+  match @declared {
+    :first([dn, dd, ds, dr, di, dp, dc, dm]) => Stages {
+      dn,
+      dd,
+      dsp: ds,
+      ds,
+      dfs: dr,
+      drs: dr,
+      drc: dr,
+      di,
+      dp,
+      des: dc,
+      dec: dc,
+      duo: dc,
+      dm,
+    }
+    :third([drc, dc, _, dfs, drs, _, duo, di, des, dn, dd, ds, dsp, dec]) => Stages {
+      dn,
+      dd,
+      dsp,
+      ds,
+      dfs,
+      drs,
+      drc,
+      di,
+      dp: di,
+      des,
+      dec,
+      duo,
+      dm: dc,
+    }
+  }
+}
 
 fn written(value: Stated) -> Text { decimal.text(value, 4) }
 
+fn field(places: [Decimals]) -> Text { places.map(count => "{count}").join("\\") }
+
 fn Job.file(self) -> Text {
-  var text = "~K||{written(@indirect)}|{@places.map(count => "{count}").join("\\")}|~C|MO%|~C|&|"
+  var text = match @declared {
+    :first(places) => "~K|{field(places)}|{written(@indirect)}|"
+    :third(places) => "~K||{written(@indirect)}|{field(places)}|"
+  }
+
+  text.add("~C|MO%|~C|&|")
   for at, code in ["R##", "CH#", "A", "MO1", "XMO", "MO2"] {
     text.add("~C|{code}|||{written(@prices[at])}|")
   }
@@ -75,7 +136,7 @@ fn round(value: Integer, places: Int) -> Integer {
 }
 
 fn Job.quantity(self, line: Use) -> Integer {
-  [drc, _, _, dfs, drs, _, _, _, _, dn, dd, ds, dsp, _] = @places
+  Stages { dn, dd, dsp, ds, dfs, drs, drc, .. } = @stages()
   in_chapter = line.parent <= 1
   var places: Int = if in_chapter { drc } else { drs }
   var yield = millionths(line.yield)
@@ -98,7 +159,7 @@ fn Job.quantity(self, line: Use) -> Integer {
 fn Job.price(self, code: Code, in_chapter: Bool, above: [Code]) -> Integer? {
   if code is :undefined or above.has(code) { return none }
 
-  [_, dc, _, _, _, _, duo, di, des, _, _, _, _, dec] = @places
+  Stages { di, dp, des, dec, duo, dm, .. } = @stages()
   is_chapter = code is :root | :chapter
   var amounts = List<(Code, Integer)>()
   for line in @lines.filter(line => line.parent == Int(code)) {
@@ -108,17 +169,17 @@ fn Job.price(self, code: Code, in_chapter: Bool, above: [Code]) -> Integer? {
       try @price(line.child, is_chapter, above + [code])
     }
 
-    amounts.push((line.child, product(@quantity(line), price, if is_chapter { dc } else { di })))
+    amounts.push((line.child, product(@quantity(line), price, if is_chapter { dm } else { di })))
   }
 
   is_simple = amounts.is_empty()
   cost = if is_simple { millionths(@prices[Int(code)]) } else { total(amounts) }
-  if is_chapter { return round(cost, dc) }
+  if is_chapter { return round(cost, dm) }
   if not in_chapter {
-    return round(cost, if is_simple { des } else { dec })
+    return if is_simple { round(cost, des) } else { round(round(cost, dp), dec) }
   }
 
-  direct = if is_simple { round(cost, duo) } else { cost }
+  direct = round(cost, if is_simple { duo } else { dp })
   round(direct.add(product(direct, Integer.from_int(@indirect), di)), duo)
 }
 
@@ -128,7 +189,7 @@ fn total(amounts: [(Code, Integer)]) -> Integer {
   sum
 }
 
-fn modeled(price: Integer?, places: Decimals) -> Text {
+fn modeled(price: Integer?, places: Int) -> Text {
   known = price else return "?"
   digits = divided(known.abs(), Int(10).pow(6 - places)).decimal().pad_start(places + 1, '0')
   point = digits.size - places
@@ -147,15 +208,52 @@ test "prices agree with the model" (generated: Job, spine: [Stated?; 5], wild: U
   }
 
   if wild is some(line) { lines.push(line) }
-  job = Job { ..generated, lines }
+  expect_as_modeled(Job { ..generated, lines })
+}
 
+fn plain_use(parent: Code, child: Code, yield: Stated) -> Use {
+  Use { parent: Int(parent), child, factor: none, yield, sheet: none }
+}
+
+// Generated figures are often too round to tell one precision from another. None of these is, and
+// both the crew and the labor are items and ingredients at once.
+fn awkward_job(declared: Declared) -> Job {
+  lines: List<Use> = [
+    plain_use(:root, :chapter, 10_000),
+    plain_use(:chapter, :item, 273_456),
+    plain_use(:chapter, :crew, 194_567),
+    plain_use(:chapter, :labor, 35_678),
+    plain_use(:chapter, :on_all, 275),
+    Use { ..plain_use(:item, :crew, 23_456), factor: 10_549 },
+    Use { ..plain_use(:item, :mix, 0), sheet: [(25_549, 14_449), (-4_551, 7_777)] },
+    plain_use(:item, :on_labor, 349),
+    plain_use(:crew, :mix, 17_891),
+    plain_use(:crew, :labor, 4_567),
+    plain_use(:mix, :labor, 12_345),
+  ]
+  Job { declared, indirect: 67_891, prices: [0, 0, 0, 0, 0, 184_449], lines }
+}
+
+test "an amount, a sum and a price each keep their own decimals, whichever has more" {
+  (di, dp, dc) = (each(0..5), each(0..5), each(0..5))
+  expect_as_modeled(awkward_job(:first([2, 2, 2, 3, di, dp, dc, 2])))
+}
+
+test "each precision of the third field applies to its own stages alone" {
+  var places: [Decimals; 14] = [each(2, 3); 14]
+  places[each(0..14)] = each(0, 1, 4)
+  expect_as_modeled(awkward_job(:third(places)))
+}
+
+fn expect_as_modeled(job: Job) {
+  stages = job.stages()
   var problems = Problems()
   estimate = Estimate.read(job.file(), edit problems)
   var is_all_priced = true
   for code in Code.all[..6] {
     id = estimate.budget.find(code.text) else panic("it's defined")
     expected = job.price(code, true, [])
-    places = job.places[if code is :root | :chapter { 1 } else { 6 }]
+    places = if code is :root | :chapter { stages.dm } else { stages.duo }
     expect shown(estimate.price_of(id, in_chapter: true)) == modeled(expected, places)
     if expected is none { is_all_priced = false }
   }
@@ -166,5 +264,5 @@ test "prices agree with the model" (generated: Job, spine: [Stated?; 5], wild: U
     .first_where(row => row.contains("TOTAL"))
     ?.words()
     .last()
-  expect printed == modeled(job.price(:root, true, []), job.places[1])
+  expect printed == modeled(job.price(:root, true, []), stages.dm)
 }

@@ -21,6 +21,12 @@ test "the declared precisions are used" {
   expect total_of("R", declared) == "189"        // 10.5 × 18.0
 }
 
+test "a decomposition's sum is rounded to DP, and its indirect costs to DI" {
+  start = `~K|2\2\2\3\4\2\4\2\EUR\|3|~C|R##|~C|A|~C|B|||1.2345|~D|A|B\1\1|`
+  expect total_of("R", start + `~D|R|A\1\1000|`) == "1,266.90"  // 1000 × (1.23 + 0.0369)
+  expect total_of("C", start + `~C|C|~D|C|A\1\1000|`) == "1,230.0000"
+}
+
 test "indirect costs are added once, to the items of a chapter" {
   text = `~K||10|~C|R##|~C|CH#|~C|A|~C|B|||100|~D|R|CH|~D|CH|A\\1\B\\1\|~D|A|B\\2\|`
   expect total_of("A", text) == "200.00"
