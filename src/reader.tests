@@ -1,4 +1,4 @@
-import ./helpers { budget_of, concept_in, number, problems_reading }
+import ./helpers { budget_of, concept_in, number, outcome_of, problems_reading }
 
 fn child_codes(text: Str) -> List<Text> {
   concept_in(budget_of(text), "A").lines.map(line => line.code)
@@ -52,6 +52,44 @@ test "a decomposition that can't be read in full is marked" {
   text = `~C|A|||5|~C|B|||1|` + each(`~D|A|B\1\1`, `~D|A||B\1\1\%\|`)
   expect concept_in(budget_of(text), "A").is_damaged
   expect problems_reading(text)[0].starts_with("1: error")
+}
+
+test "a ~C that's cut short has no price, and doesn't keep an earlier one" {
+  start = "~C|R##|~D|R|A\\1\\2|\n"
+  fault = "2: error: the ~C record breaks off without a closing |"
+  expect outcome_of(start + "~C|A|u|Wall|12") == ["2.000 cost ?", fault]
+  expect outcome_of("~C|A|||5|" + start + "~C|A|u|Wall|12")
+    == ["2.000 cost ?", fault, "2: warning: this record updates A, which line 1 defines"]
+}
+
+// A cut just after a | leaves a whole record, and one inside the code leaves it with no owner.
+test "a record that's cut inside any later field leaves no total, and is located" {
+  (start, rest) = each(
+    (`~C|A|`, `m2|Wall|12.5|`),
+    (`~D|R|`, `A\1.5\25\A\1\3|`),
+    (`~Y|R|`, `A\1.5\25\A\1\3|`),
+    (`~M|R\A|`, `1\1|24|\Side\2\12|`),
+    (`~N|R\A|`, `1\1|24|\Side\2\12|`),
+  )
+  following = each("", "\r\n~C|B|")
+  for size in 1..rest.size {
+    kept = rest.first_bytes(size)
+    if kept.ends_with("|") { continue }
+
+    outcome = outcome_of("~C|R##|||7|~C|A|||5|~D|R|A|\n" + start + kept + following)
+    expect outcome[0].ends_with("cost ?")
+    expect outcome.has("2: error: the {start[..2]} record breaks off without a closing |")
+  }
+}
+
+test "a cut after the fields that affect a price is harmless" {
+  rest = each(
+    `~D|R|A|~C|A|u|Wall|12|0101`,
+    `~C|A|||12|~D|R|A|x`,
+    `~C|A|||12|~D|R|A|~M|R\A|||\\1|label`,
+    `~C|A|||12|~D|R|A|~K||||x`,
+  )
+  expect outcome_of("~C|R##|" + rest) == ["1.000 cost 12.00"]
 }
 
 test "whatever is skipped gets a warning" {

@@ -55,6 +55,15 @@ test "indirect costs are read, and other markups are noticed" {
 }
 
 test "a damaged record isn't guessed at" {
-  damaged = each(`~K|2\x\|`, `~K|2\2.5\|`, `~K|100|`, `~K||3,5|`, `~K|2\2\2`, `~K|2\two\2\2\|`)
+  damaged = each(
+    `~K|2\x\|`,
+    `~K|2\2.5\|`,
+    `~K|100|`,
+    `~K||3,5|`,
+    `~K|2\2\2`,
+    `~K||3`,
+    `~K|||2`,
+    `~K|2\two\2\2\|`,
+  )
   expect terms_of(damaged) fails Unreadable { line: 1, .. }
 }
