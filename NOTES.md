@@ -45,4 +45,5 @@ from another program has been tried. These readings can move a total, and should
 - A formula can't be worked out if it's malformed, uses an empty figure, divides by zero, nests over
   200 deep or has a power of over 4,096 bits. That's a warning if the sheet states a total, and
   otherwise an error. A sheet that `~N` has added to has no stated total.
-- Skipped records get one warning for each kind, with a count and the first one's line.
+- Skipped records get one warning for each kind, with a count and the first one's line. The file's
+  problems are printed even if the code that was asked for is unknown, and the exit code is then 2.

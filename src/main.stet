@@ -42,6 +42,12 @@ fn find(estimate: Estimate, code: Str) -> Id {
   estimate.budget.find(code) else fail UnknownCode { code }
 }
 
+fn print_problems(file: cli.FileOrDash, problems: Problems) {
+  for message in problems.messages() {
+    io.print_error(printf.replace_control_chars("{file.text()}:{message}"))
+  }
+}
+
 fn main() -> u8 {
   command = cli.read<Command>("bc3") catch e { return cli.report(e) }
   file = command.input()
@@ -53,18 +59,18 @@ fn main() -> u8 {
   report = report_for(command, bytes, edit problems) catch e {
     match e {
       Unreadable(fault) => problems.error(fault.line, fault.message)
-      UnknownCode(unknown) =>
+      UnknownCode(unknown) => {
+        // A record that was skipped or damaged may be why the code is unknown.
+        print_problems(file, problems)
         return io.report(bad_request, "bc3: no concept has the code {unknown.code}")
+      }
     }
 
     ""
   }
 
   // The problems come first, so that they're seen even if the report is piped to `head`.
-  for message in problems.messages() {
-    io.print_error(printf.replace_control_chars("{file.text()}:{message}"))
-  }
-
+  print_problems(file, problems)
   io.with_stdout(add => add(report)) catch e {
     return io.report(lost_output, "bc3: the output is incomplete: {e}")
   }

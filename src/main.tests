@@ -56,6 +56,24 @@ test "what's left out of a bill is mentioned, and isn't an error" with scenarios
   })
 }
 
+test "every command warns of skipped records, even if it has nothing to print" with scenarios {
+  with_tool(() => {
+    (command, exit_code, last) = each(
+      ("bill -", 0, ""),
+      ("expand - A", 0, ""),
+      ("measure - A", 0, ""),
+      ("expand - NEW", 2, "bc3: no concept has the code NEW\n"),
+      ("measure - NEW", 2, "bc3: no concept has the code NEW\n"),
+    )
+    result = run_command(command, input: "~C|R##|~C|A|||2|~D|R|A|\n~B|A|NEW|\n~P|A|x|")
+    expect result.exit_code == exit_code
+    expect result.stderr
+      == "-:2: warning: skipped an unsupported ~B record\n"
+        + "-:3: warning: skipped an unsupported ~P record\n"
+        + last
+  })
+}
+
 test "a bill needs exactly one root, with something in it" with scenarios {
   with_tool(() => {
     expect run_command("bill -", input: "~C|A|||1|") == CommandResult {

@@ -105,6 +105,22 @@ test "whatever is skipped gets a warning" {
   ]
 }
 
+test "every kind of record but the eight that are read gets a warning of its own" {
+  var kinds: List<Text> = ["", "CC", "DY", "Ñ"]
+  for byte in u8('!')..u8('~') {
+    if not "VKCTDYMN|".has(byte) { kinds.push("{Char(byte)}") }
+  }
+
+  var text = "~C|A|", warnings = List<Text>()
+  for at, kind in kinds {
+    text.add("\n~{kind}|A|B|")
+    warnings.push("{at + 2}: warning: skipped an unsupported ~{kind} record")
+  }
+
+  expect problems_reading(text) == warnings
+  expect problems_reading(`~V|a|~K|~C|A|~C|B|~T|A|a|~D|A|B|~Y|A||~M|A\B||1|~N|A\B||1|`).is_empty()
+}
+
 test "a file with no concepts is refused" {
   expect budget_of(each("", "hello", "~V|a|")) fails Unreadable { .. }
 }
