@@ -2,7 +2,8 @@
 import big { Integer }
 import decimal
 import ./bill
-import ./helpers { shown }
+import ./expansion
+import ./helpers { rows_of, shown }
 
 // A line normally uses a code further down this table than its parent, so that there's no cycle.
 table Code  | text: Str | mask: Str? {
@@ -135,58 +136,93 @@ fn round(value: Integer, places: Int) -> Integer {
   product(value, Integer.from_int(1_000_000), places)
 }
 
-fn Job.quantity(self, line: Use) -> Integer {
-  Stages { dn, dd, dsp, ds, dfs, drs, drc, .. } = @stages()
-  in_chapter = line.parent <= 1
-  var places: Int = if in_chapter { drc } else { drs }
-  var yield = millionths(line.yield)
-  if line.child.mask is not none {
-    places += 2
-  } else if line.sheet is some(rows) {
-    var sum = Integer.from_int(0)
-    for (count, length) in rows {
-      sum = sum.add(product(round(millionths(count), dn), round(millionths(length), dd), dsp))
-    }
+fn Code.is_chapter(self) -> Bool { self is :root | :chapter }
 
-    yield = round(sum, ds)
-    places = max(places, ds)
+fn Job.lines_of(self, code: Code) -> List<Use> { @lines.filter(line => line.parent == Int(code)) }
+
+fn Job.measured(self, line: Use) -> Integer? {
+  if line.child.mask is not none { return none }
+
+  Stages { dn, dd, dsp, ds, .. } = @stages()
+  var sum = Integer.from_int(0)
+  for (count, length) in try line.sheet {
+    sum = sum.add(product(round(millionths(count), dn), round(millionths(length), dd), dsp))
   }
 
+  round(sum, ds)
+}
+
+// The line's quantity, and its decimals.
+fn Job.quantity(self, line: Use) -> (Integer, Int) {
+  Stages { ds, dfs, drs, drc, .. } = @stages()
+  in_chapter = Code.all[line.parent].is_chapter()
+  var places = if in_chapter { drc } else { drs }
+  if line.child.mask is not none { places += 2 }
+  if @measured(line) is not none { places = max(places, ds) }
+
+  yield = round(@measured(line) else millionths(line.yield), places)
   factor = round(millionths(line.factor else 10_000), if in_chapter { drc } else { dfs })
-  product(factor, round(yield, places), places)
+  (product(factor, yield, places), places)
+}
+
+data PricedLine { line: Use, price: Integer?, amount: Integer? }
+
+fn Job.amount_places(self, code: Code) -> Int {
+  if code.is_chapter() { @stages().dm } else { @stages().di }
+}
+
+fn Job.priced_lines(self, code: Code, above: [Code]) -> List<PricedLine> {
+  var priced = List<PricedLine>()
+  for line in @lines_of(code) {
+    price = if line.child.mask is some(mask) {
+      total(priced.filter(earlier => earlier.line.child.text.starts_with(mask)))
+    } else {
+      @price(line.child, code.is_chapter(), above + [code])
+    }
+
+    amount = price.map(known => product(@quantity(line).0, known, @amount_places(code)))
+    priced.push(PricedLine { line, price, amount })
+  }
+
+  priced
+}
+
+fn total(priced: [PricedLine]) -> Integer? {
+  var sum = Integer.from_int(0)
+  for each_line in priced { sum = sum.add(try each_line.amount) }
+  sum
+}
+
+fn Job.cost(self, code: Code, above: [Code]) -> Integer? {
+  if code is :undefined or above.has(code) { return none }
+  if @lines_of(code).is_empty() { return millionths(@prices[Int(code)]) }
+  total(@priced_lines(code, above))
+}
+
+fn Job.direct_places(self, code: Code) -> Int {
+  if @lines_of(code).is_empty() { @stages().duo } else { @stages().dp }
+}
+
+fn Job.indirect_costs(self, direct: Integer) -> Integer {
+  product(direct, Integer.from_int(@indirect), @stages().di)
+}
+
+fn Job.price_places(self, code: Code, in_chapter: Bool) -> Int {
+  Stages { des, dec, duo, dm, .. } = @stages()
+  if code.is_chapter() { return dm }
+  if in_chapter { return duo }
+  if @lines_of(code).is_empty() { des } else { dec }
 }
 
 fn Job.price(self, code: Code, in_chapter: Bool, above: [Code]) -> Integer? {
-  if code is :undefined or above.has(code) { return none }
-
-  Stages { di, dp, des, dec, duo, dm, .. } = @stages()
-  is_chapter = code is :root | :chapter
-  var amounts = List<(Code, Integer)>()
-  for line in @lines.filter(line => line.parent == Int(code)) {
-    price = if line.child.mask is some(mask) {
-      total(amounts.filter(((earlier, _)) => earlier.text.starts_with(mask)))
-    } else {
-      try @price(line.child, is_chapter, above + [code])
-    }
-
-    amounts.push((line.child, product(@quantity(line), price, if is_chapter { dm } else { di })))
+  cost = try @cost(code, above)
+  places = @price_places(code, in_chapter)
+  if code.is_chapter() or (not in_chapter and @lines_of(code).is_empty()) {
+    return round(cost, places)
   }
 
-  is_simple = amounts.is_empty()
-  cost = if is_simple { millionths(@prices[Int(code)]) } else { total(amounts) }
-  if is_chapter { return round(cost, dm) }
-  if not in_chapter {
-    return if is_simple { round(cost, des) } else { round(round(cost, dp), dec) }
-  }
-
-  direct = round(cost, if is_simple { duo } else { dp })
-  round(direct.add(product(direct, Integer.from_int(@indirect), di)), duo)
-}
-
-fn total(amounts: [(Code, Integer)]) -> Integer {
-  var sum = Integer.from_int(0)
-  for (_, amount) in amounts { sum = sum.add(amount) }
-  sum
+  direct = round(cost, @direct_places(code))
+  round(if in_chapter { direct.add(@indirect_costs(direct)) } else { direct }, places)
 }
 
 fn modeled(price: Integer?, places: Int) -> Text {
@@ -197,9 +233,112 @@ fn modeled(price: Integer?, places: Int) -> Text {
   "{sign}{digits[..point].with_commas()}.{digits[point..]}".trim_suffix(".")
 }
 
+// The model's reports. Each is a list of rows, with no blank ones and no padding.
+
+fn Job.price_text(self, code: Code, in_chapter: Bool) -> Text {
+  modeled(@price(code, in_chapter, []), @price_places(code, in_chapter))
+}
+
+fn Job.table(self, code: Code, shows_factors: Bool) -> List<Text> {
+  var rows: List<Text> = ["Code Unit Description Quantity Price Amount"]
+  for PricedLine { line, price, amount } in @priced_lines(code, []) {
+    (quantity, places) = @quantity(line)
+    amount_text = modeled(amount, @amount_places(code))
+    if line.child.mask is some(mask) {
+      percent = modeled(quantity.mul_int(100), places - 2)
+      rows.push("{line.child.text} {percent}% {modeled(price, @amount_places(code))} {amount_text}")
+      rows.push(
+        if mask == "" {
+          "(of all the lines above)"
+        } else {
+          "(of the lines above that begin with MO)"
+        }
+      )
+    } else {
+      name = if line.child is :undefined { "Z (not defined)" } else { line.child.text }
+      price_text = modeled(price, @price_places(line.child, code.is_chapter()))
+      rows.push("{name} {modeled(quantity, places)} {price_text} {amount_text}")
+    }
+
+    if shows_factors and line.factor is some(factor) and factor != 10_000 {
+      source = @measured(line).map(sum => "measured {modeled(sum, @stages().ds)}")
+      rows.push("({source else "yield {written(line.yield)}"} × factor {written(factor)})")
+    }
+  }
+
+  rows
+}
+
+fn Job.bill(self) -> List<Text> {
+  var rows: List<Text> = ["Bill of quantities for R"]
+  if @lines_of(:root).any(line => line.child is :chapter) {
+    rows.push("Chapter CH")
+    rows.append(@table(:chapter, shows_factors: false))
+    rows.push("Total of CH {@price_text(:chapter, true)}")
+  }
+
+  rows.push("Summary")
+  rows.append(@table(:root, shows_factors: false))
+  rows.push("TOTAL {@price_text(:root, true)}")
+  if @indirect != 0 {
+    rows.push("The items' prices include {written(@indirect)}% of indirect costs.")
+  }
+
+  if @cost(:root, []) is none {
+    rows.push("NOT PRICED: each figure shown as ? depends on an error in the file.")
+  }
+
+  rows
+}
+
+fn Job.expansion(self, code: Code, edit seen: List<Code>) -> List<Text> {
+  seen.push(code)
+  var rows: List<Text> = ["{if code.is_chapter() { "Chapter" } else { "Price of" }} {code.text}"]
+  rows.append(@table(code, shows_factors: true))
+  if code.is_chapter() {
+    rows.push("Total {@price_text(code, true)}")
+  } else {
+    rows.append(@footing(code))
+  }
+
+  for line in @lines_of(code) {
+    part = line.child
+    if part.mask is not none or part is :undefined or seen.has(part) { continue }
+    if code.is_chapter() or not @lines_of(part).is_empty() {
+      rows.append(@expansion(part, edit seen))
+    }
+  }
+
+  rows
+}
+
+// The steps from a sum to the prices that other tables use.
+fn Job.footing(self, code: Code) -> List<Text> {
+  cost = @cost(code, [])
+  is_simple = @lines_of(code).is_empty()
+  sum = modeled(cost, if is_simple { 4 } else { @stages().di })
+  var rows: List<Text> = [if is_simple { "Stated price {sum}" } else { "Sum {sum}" }]
+
+  users = @lines.filter(line => line.child == code).map(line => Code.all[line.parent])
+  if users.any(user => not user.is_chapter()) {
+    rows.push("Price as an ingredient {@price_text(code, false)}")
+    if not users.any(user => user.is_chapter()) { return rows }
+  }
+
+  direct = cost.map(known => round(known, @direct_places(code)))
+  direct_text = modeled(direct, @direct_places(code))
+  if direct_text != sum { rows.push("Direct cost {direct_text}") }
+  if @indirect != 0 {
+    indirect = modeled(direct.map(known => @indirect_costs(known)), @stages().di)
+    rows.push("Indirect costs {written(@indirect)}% {direct_text} {indirect}")
+  }
+
+  rows + ["Price in a chapter {@price_text(code, true)}"]
+}
+
 // Random lines seldom nest, so `spine` gives the yields of a chain down from the root. `wild` may
 // be a missing reference, or close a cycle. Twelve more lines keep the model quick.
-test "prices agree with the model" (generated: Job, spine: [Stated?; 5], wild: Use?) {
+test "prices and reports agree with the model" (generated: Job, spine: [Stated?; 5], wild: Use?) {
   var lines = generated.lines.filter(line => line.parent < Int(line.child) < Int(Code.undefined))
   lines.truncate(12)
   for parent, link in spine {
@@ -245,24 +384,19 @@ test "each precision of the third field applies to its own stages alone" {
   expect_as_modeled(awkward_job(:third(places)))
 }
 
+// Compares each concept's price, the whole bill and the whole of each expansion.
 fn expect_as_modeled(job: Job) {
-  stages = job.stages()
   var problems = Problems()
   estimate = Estimate.read(job.file(), edit problems)
-  var is_all_priced = true
-  for code in Code.all[..6] {
-    id = estimate.budget.find(code.text) else panic("it's defined")
-    expected = job.price(code, true, [])
-    places = if code is :root | :chapter { stages.dm } else { stages.duo }
-    expect shown(estimate.price_of(id, in_chapter: true)) == modeled(expected, places)
-    if expected is none { is_all_priced = false }
-  }
+  defined = Code.all[..6]
+  expect problems.has_errors() == defined.any(code => job.cost(code, []) is none)
+  expect rows_of(bill.text(estimate, edit problems)) == job.bill()
 
-  expect problems.has_errors() == not is_all_priced
-  printed = bill.text(estimate, edit problems)
-    .lines()
-    .first_where(row => row.contains("TOTAL"))
-    ?.words()
-    .last()
-  expect printed == modeled(job.price(:root, true, []), stages.dm)
+  for code in defined {
+    id = estimate.budget.find(code.text) else panic("it's defined")
+    expect shown(estimate.price_of(id, in_chapter: true)) == job.price_text(code, true)
+
+    var seen = List<Code>()
+    expect rows_of(expansion.text(estimate, id, edit problems)) == job.expansion(code, edit seen)
+  }
 }

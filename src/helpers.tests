@@ -33,3 +33,8 @@ pub fn outcome_of(text: Str) -> List<Text> {
 pub fn concept_in(budget: Budget, code: Str) -> Concept {
   budget.concepts[budget.find(code) else panic("no such code")]
 }
+
+// A report's lines, without the blank ones or any padding.
+pub fn rows_of(report: Str) -> List<Text> {
+  report.lines().map(line => line.words().list().join(" ")).filter(row => not row.is_empty())
+}

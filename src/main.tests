@@ -1,6 +1,7 @@
 // These tests run the real main on a simulated machine.
 
 import server/scenarios { CommandResult, run_command, start_command, write_file }
+import ./helpers { rows_of }
 
 const garage: Str = embed "../examples/garage.bc3"
 const garage_bill: Str = embed "../test/garage.bill.txt"
@@ -30,10 +31,7 @@ test "a missing reference is located, and spoils only what depends on it" with s
   })
 }
 
-// Compares a line of the output without its padding.
-fn has_row(result: CommandResult, row: Str) -> Bool {
-  result.stdout.lines().any(line => line.words().list().join(" ") == row)
-}
+fn has_row(result: CommandResult, row: Str) -> Bool { rows_of(result.stdout).has(row) }
 
 test "chapters that contain each other are printed once, with no price" with scenarios {
   with_tool(() => {
@@ -112,6 +110,23 @@ test "a concept with two roles shows both prices, once" with scenarios {
     expect result.stdout.count("Price of B") == 1
     expect has_row(result, "Price as an ingredient 5.00")
       and has_row(result, "Price in a chapter 5.50")
+  })
+}
+
+test "an expansion shows each rounding between a sum and the prices that are used" with scenarios {
+  with_tool(() => {
+    input = `~K|2\2\2\3\4\2\3\2\EUR\|3|~C|R##|~C|A|~C|B|||1.111|~C|C|`
+      + `~D|R|A\\1000\C|~D|C|A\\1000|~D|A|B\\1.111|`
+    expect rows_of(run_command("expand - A", input: input).stdout)[2..] == [
+      "B 1.111 1.111 1.2343",
+      "Sum 1.2343",
+      "Price as an ingredient 1.230",
+      "Direct cost 1.23",
+      "Indirect costs 3% 1.23 0.0369",
+      "Price in a chapter 1.267",
+    ]
+    expect has_row(run_command("bill -", input: input), "A 1,000.000 1.267 1,267.00")
+    expect has_row(run_command("expand - C", input: input), "A 1,000.000 1.230 1,230.0000")
   })
 }
 
