@@ -36,6 +36,45 @@ pub spec fn Number.is_rounding_of(self, numerator: Int, denominator: Int, places
   @places == places and is_nearest(@scaled(), numerator * @scale(), denominator)
 }
 
+// A Number's value and decimals, for claims that follow a figure through several stages.
+pub spec data Exact { units: Int, places: Int }
+
+pub spec fn Number.exact(self) -> Exact { Exact { units: @scaled(), places: @places } }
+
+pub spec fn exact(number: Number?) -> Exact? {
+  if number is some(known) { known.exact() } else { none }
+}
+
+pub spec fn Exact.rounded(self, places: Int) -> Exact {
+  opaque
+
+  claim result.places == places
+
+  Exact { units: nearest(@units * big.power(10, places), big.power(10, @places)), places }
+}
+
+pub spec fn Exact.times(self, other: Exact) -> Exact {
+  Exact { units: @units * other.units, places: @places + other.places }
+}
+
+pub spec fn Exact.plus(self, other: Exact) -> Exact {
+  places = max(@places, other.places)
+  units =
+    @units * big.power(10, places - @places) + other.units * big.power(10, places - other.places)
+  Exact { units, places }
+}
+
+spec fn nearest(numerator: Int, denominator: Int) -> Int {
+  if denominator <= 0 { return 0 }
+  magnitude = (2 * numerator.abs() + denominator) / (2 * denominator)
+  if numerator < 0 { -magnitude } else { magnitude }
+}
+
+proof fn only_one_is_nearest(whole: Int, numerator: Int, denominator: Int) {
+  require denominator > 0, is_nearest(whole, numerator, denominator)
+  claim whole == nearest(numerator, denominator)
+}
+
 fn power_of_ten(exponent: Size) -> Integer {
   claim result.value() == big.power(10, exponent) and result.value() > 0
 
@@ -58,9 +97,12 @@ pub fn Number.denominator(self) -> Integer { power_of_ten(@places) }
 // The result has exactly `places` decimals, so this also pads with zeros.
 pub fn Number.rounded(self, places: Size) -> Number {
   claim result.is_rounding_of(@scaled(), @scale(), places)
+  claim result.exact() == @exact().rounded(places)
 
   denominator = @denominator()
-  Number.from_ratio(@units, denominator, places) else panic("a power of ten isn't zero")
+  near = Number.from_ratio(@units, denominator, places) else panic("a power of ten isn't zero")
+  proof only_one_is_nearest(near.scaled(), @scaled() * near.scale(), @scale())
+  near
 }
 
 pub fn Number.plus(self, other: Number) -> Number {

@@ -2,7 +2,7 @@
 import graph { Graph }
 import ./breakdown { Breakdown, Entry }
 import ./budget { Budget, Concept, Figure, Id, Line }
-import ./number { Number }
+import ./number { Exact, Number, exact }
 import ./terms { Precision, Terms }
 
 // Returns each concept's breakdown, by its id. A concept with no lines has no rows, and its total
@@ -94,6 +94,8 @@ fn line_places(parent: Concept, precision: Precision) -> (Size, Size) {
 }
 
 fn quantity(line: Line, parent: Concept, precision: Precision) -> Number? {
+  claim exact(result) == exact_quantity(line, parent.is_chapter(), precision)
+
   (factor_places, places) = line_places(parent, precision)
   yield = if line.measurement() is some(sheet) {
     // A measured total has had its own rounding, which a coarser one for yields mustn't undo.
@@ -108,6 +110,8 @@ fn quantity(line: Line, parent: Concept, precision: Precision) -> Number? {
 // The declared decimals apply to a rate as a percent, so that 2.75% doesn't become 2.8%. A rate
 // has no default, since a yield's would make it 100%.
 fn rate(line: Line, parent: Concept, precision: Precision) -> Number? {
+  claim exact(result) == exact_rate(line, parent.is_chapter(), precision)
+
   (factor_places, places) = line_places(parent, precision)
   yield = (try line.yield.number()).rounded(places + 2)
   with_factor(yield, line.factor, factor_places)
@@ -125,6 +129,8 @@ fn or_one(figure: Figure) -> Number? {
 // The price of one unit of a concept, given its breakdown's total. The same concept can be an item
 // of a chapter and an ingredient of another item, and only the first takes indirect costs.
 pub fn unit_price(concept: Concept, total: Number, in_chapter: Bool, terms: Terms) -> Number {
+  claim result.exact() == exact_price(concept, total.exact(), in_chapter, terms)
+
   precision = terms.precision
   if concept.is_chapter() { return total.rounded(precision.chapter_amount) }
   if in_chapter { return item_price(concept, total, terms).price }
@@ -135,6 +141,11 @@ pub fn unit_price(concept: Concept, total: Number, in_chapter: Bool, terms: Term
 pub data ItemPrice { direct: Number, indirect: Number, price: Number }
 
 pub fn item_price(concept: Concept, total: Number, terms: Terms) -> ItemPrice {
+  claim result.direct.exact() == exact_direct_cost(concept, total.exact(), terms.precision)
+  claim result.indirect.exact() == exact_indirect_cost(result.direct.exact(), terms)
+  claim result.price.exact()
+    == result.direct.exact().plus(result.indirect.exact()).rounded(terms.precision.item_price)
+
   precision = terms.precision
   direct = total.rounded(
     if concept.lines.is_empty() { precision.item_price } else { precision.direct_cost }
@@ -143,7 +154,68 @@ pub fn item_price(concept: Concept, total: Number, terms: Terms) -> ItemPrice {
   ItemPrice { direct, indirect, price: direct.plus(indirect).rounded(precision.item_price) }
 }
 
-// The terms of the claims.
+// The terms of the claims. The first few are README.md's table of stages.
+
+pub spec fn exact_quantity(line: Line, in_chapter: Bool, precision: Precision) -> Exact? {
+  places = if in_chapter { precision.chapter_quantity } else { precision.yield }
+  if line.measurement() is some(sheet) {
+    measured = exact(sheet.tally(precision).total)
+    return exact_product(line, measured, max(places, precision.measured), in_chapter, precision)
+  }
+
+  exact_product(line, exact_or_one(line.yield), places, in_chapter, precision)
+}
+
+pub spec fn exact_rate(line: Line, in_chapter: Bool, precision: Precision) -> Exact? {
+  :given(stated) = line.yield else return none
+  places = if in_chapter { precision.chapter_quantity } else { precision.yield }
+  exact_product(line, stated.exact(), places + 2, in_chapter, precision)
+}
+
+// The line's factor × `yield`, where the yield and the product are both rounded to `places`.
+pub spec fn exact_product(
+  line: Line,
+  yield: Exact?,
+  places: Int,
+  in_chapter: Bool,
+  precision: Precision,
+) -> Exact? {
+  factor_places = if in_chapter { precision.chapter_quantity } else { precision.factor }
+  factor = (try exact_or_one(line.factor)).rounded(factor_places)
+  (try yield).rounded(places).times(factor).rounded(places)
+}
+
+pub spec fn exact_or_one(figure: Figure) -> Exact? {
+  match figure {
+    :absent => Exact { units: 1, places: 0 }
+    :invalid => none
+    :given(stated) => stated.exact()
+  }
+}
+
+pub spec fn exact_price(part: Concept, total: Exact, in_chapter: Bool, terms: Terms) -> Exact {
+  precision = terms.precision
+  direct = exact_direct_cost(part, total, precision)
+  if part.kind is :root | :chapter {
+    total.rounded(precision.chapter_amount)
+  } else if in_chapter {
+    direct.plus(exact_indirect_cost(direct, terms)).rounded(precision.item_price)
+  } else if part.lines.is_empty() {
+    total.rounded(precision.simple_price)
+  } else {
+    direct.rounded(precision.compound_price)
+  }
+}
+
+pub spec fn exact_direct_cost(item: Concept, total: Exact, precision: Precision) -> Exact {
+  total.rounded(if item.lines.is_empty() { precision.item_price } else { precision.direct_cost })
+}
+
+pub spec fn exact_indirect_cost(direct: Exact, terms: Terms) -> Exact {
+  one_percent = Exact { units: 1, places: 2 }
+  direct.times(terms.indirect_percent.exact().times(one_percent))
+    .rounded(terms.precision.line_amount)
+}
 
 // Whether each concept in `group` uses a code that isn't defined, or another concept in the group.
 // Any cycle is such a group, as is a concept with a missing reference, and they still are with all
