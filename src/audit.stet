@@ -9,12 +9,21 @@ import ./problems { Problems }
 import ./terms { Precision }
 
 pub fn check(budget: Budget, costs: [Breakdown], edit problems: Problems) {
-  dependencies = pricing.dependencies(budget)
+  dependencies = dependencies_in(budget)
   report_cycles(budget, dependencies, edit problems)
   for id, concept in budget.concepts {
     check_stated_price(budget, concept, costs[id], edit problems)
     for at in 0..concept.lines.size { check_line(budget, costs, id, at, edit problems) }
   }
+}
+
+// A graph with an edge from each concept to each of its parts.
+fn dependencies_in(budget: Budget) -> Graph {
+  Graph.of(budget.concepts, (edges, concept) => {
+    for line in concept.lines {
+      if line.concept is some(part) { edges.add(part) }
+    }
+  })
 }
 
 // Reports every line that's on a cycle. Only the first of each tangle gets a whole path, which

@@ -1,8 +1,8 @@
 // Prices every concept once, parts first, and chooses the precision of each stage.
-import graph { Graph }
 import ./breakdown { Breakdown, Entry }
 import ./budget { Budget, Concept, Figure, Id, Line }
 import ./number { Exact, Number, exact }
+import ./ordering
 import ./terms { Precision, Terms }
 
 // Returns each concept's breakdown, by its id. A concept with no lines has no rows, and its total
@@ -16,13 +16,10 @@ pub fn price_all(budget: Budget) -> List<Breakdown> {
     }
   }
 
-  // On a cycle, the first concept to be reached finds a part with no total yet. So it has none
-  // itself, and nor has any other that depends on it.
+  // Each circular concept finds a part with no total, and so has none itself.
   var costs = List.filled(budget.concepts.size, Breakdown { rows: [], total: none })
-  every_id = List.filled_by(budget.concepts.size, id => id)
-
-  // allow(slow-guard): it checks the ids once, in less time than the search takes.
-  for id in dependencies(budget).postorder(every_id) {
+  order = ordering.parts_first(budget)
+  for id in order.founded + order.circular {
     invariant costs.size == budget.concepts.size
     invariant every each in 0..costs.size { adds_up(budget.concepts[each], costs[each]) }
     invariant every group: List<Id> {
@@ -35,15 +32,6 @@ pub fn price_all(budget: Budget) -> List<Breakdown> {
   }
 
   costs
-}
-
-// A graph with an edge from each concept to each of its parts.
-pub fn dependencies(budget: Budget) -> Graph {
-  Graph.of(budget.concepts, (edges, concept) => {
-    for line in concept.lines {
-      if line.concept is some(part) { edges.add(part) }
-    }
-  })
 }
 
 fn cost_of(budget: Budget, concept: Concept, costs: [Breakdown]) -> Breakdown {
