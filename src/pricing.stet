@@ -1,14 +1,15 @@
 // Prices every concept once, parts first, and chooses the precision of each stage.
-import ./breakdown { Breakdown, Entry }
+import ./breakdown { Breakdown, Entry, Row, is_product, is_sum_of }
 import ./budget { Budget, Concept, Figure, Id, Line }
 import ./number { Exact, Number, exact }
-import ./ordering
+import ./ordering { Order, needs_only }
 import ./terms { Precision, Terms }
 
 // Returns each concept's breakdown, by its id. A concept with no lines has no rows, and its total
 // is the price that the file states.
 pub fn price_all(budget: Budget) -> List<Breakdown> {
   claim result.size == budget.concepts.size
+  claim every id, concept in budget.concepts { is_cost_of(result[id], budget, concept, result) }
   claim every id in 0..result.size { adds_up(budget.concepts[id], result[id]) }
   claim every group: List<Id> {
     if is_unfounded(budget, group) {
@@ -16,12 +17,37 @@ pub fn price_all(budget: Budget) -> List<Breakdown> {
     }
   }
 
-  // Each circular concept finds a part with no total, and so has none itself.
   var costs = List.filled(budget.concepts.size, Breakdown { rows: [], total: none })
-  order = ordering.parts_first(budget)
-  for id in order.founded + order.circular {
+  Order { founded, circular } = ordering.parts_first(budget)
+  for at, id in founded {
     invariant costs.size == budget.concepts.size
-    invariant every each in 0..costs.size { adds_up(budget.concepts[each], costs[each]) }
+    invariant every done in founded[..at] {
+      is_cost_of(costs[done], budget, budget.concepts[done], costs)
+        and needs_only(budget, done, founded[..at])
+    }
+
+    invariant every other in circular { costs[other].total is none }
+    invariant every group: List<Id> {
+      if is_unfounded(budget, group) {
+        every member in group { costs[member].total is none }
+      }
+    }
+
+    costs[id] = cost_of(budget, budget.concepts[id], costs)
+  }
+
+  // Each of these finds a part with no total, and so has none itself. It still has rows to show.
+  for at, id in circular {
+    invariant costs.size == budget.concepts.size
+    invariant every done in founded {
+      is_cost_of(costs[done], budget, budget.concepts[done], costs)
+    }
+
+    invariant every done in circular[..at] {
+      is_cost_of(costs[done], budget, budget.concepts[done], costs)
+    }
+
+    invariant every other in circular { costs[other].total is none }
     invariant every group: List<Id> {
       if is_unfounded(budget, group) {
         every member in group { costs[member].total is none }
@@ -35,6 +61,7 @@ pub fn price_all(budget: Budget) -> List<Breakdown> {
 }
 
 fn cost_of(budget: Budget, concept: Concept, costs: [Breakdown]) -> Breakdown {
+  claim is_cost_of(result, budget, concept, costs)
   claim adds_up(concept, result)
   claim every line in concept.lines {
     if lacks_price(budget, line, costs) { result.total is none }
@@ -205,6 +232,53 @@ pub spec fn exact_indirect_cost(direct: Exact, terms: Terms) -> Exact {
     .rounded(terms.precision.line_amount)
 }
 
+// Whether `cost` has the right row for each of the concept's lines, given the totals of its parts
+// in `costs`, and the right total.
+pub spec fn is_cost_of(
+  cost: Breakdown,
+  budget: Budget,
+  concept: Concept,
+  costs: [Breakdown],
+) -> Bool {
+  precision = budget.terms.precision
+  in_chapter = concept.kind is :root | :chapter
+  places = if in_chapter { precision.chapter_amount } else { precision.line_amount }
+  has_rows = cost.rows.size == concept.lines.size and every at, line in concept.lines {
+    row = cost.rows[at]
+    row.code == line.code
+      and is_product(row.amount, row.quantity, row.price, places)
+      and if mask_of(budget, line) is some(mask) {
+        exact(row.quantity) == exact_rate(line, in_chapter, precision)
+          and is_sum_of(row.price, cost.rows[..at], mask, places)
+      } else {
+        exact(row.quantity) == exact_quantity(line, in_chapter, precision)
+          and exact(row.price) == part_price(budget, line, in_chapter, costs)
+      }
+  }
+
+  has_rows
+    and if concept.is_damaged {
+      cost.total is none
+    } else if not concept.lines.is_empty() {
+      is_sum_of(cost.total, cost.rows, "", places)
+    } else if concept.price is :given(stated) {
+      cost.total == stated
+    } else {
+      cost.total is none
+    }
+}
+
+pub spec fn mask_of(budget: Budget, line: Line) -> Text? {
+  part = try budget.concepts.get(try line.concept)
+  if part.kind is :percentage(mask) { mask } else { none }
+}
+
+pub spec fn part_price(budget: Budget, line: Line, in_chapter: Bool, costs: [Breakdown]) -> Exact? {
+  id = try line.concept
+  total = try (try costs.get(id)).total
+  exact_price(try budget.concepts.get(id), total.exact(), in_chapter, budget.terms)
+}
+
 // Whether each concept in `group` uses a code that isn't defined, or another concept in the group.
 // Any cycle is such a group, as is a concept with a missing reference, and they still are with all
 // that depends on them added.
@@ -233,8 +307,7 @@ spec fn lacks_price(budget: Budget, line: Line, costs: [Breakdown]) -> Bool {
 pub spec fn adds_up(concept: Concept, cost: Breakdown) -> Bool {
   concept.lines.is_empty()
     or if cost.total is some(total) {
-      cost.rows.size == concept.lines.size
-        and breakdown.is_sum_of(total, cost.rows, "", total.places)
+      cost.rows.size == concept.lines.size and is_sum_of(total, cost.rows, "", total.places)
     } else {
       true
     }
