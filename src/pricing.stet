@@ -17,6 +17,12 @@ pub fn price_all(budget: Budget) -> List<Breakdown> {
     }
   }
 
+  claim every group: List<Id> {
+    if is_sound(budget, group) {
+      every id in group { result[id].total is not none }
+    }
+  }
+
   var costs = List.filled(budget.concepts.size, Breakdown { rows: [], total: none })
   Order { founded, circular } = ordering.parts_first(budget)
   for at, id in founded {
@@ -57,6 +63,7 @@ pub fn price_all(budget: Budget) -> List<Breakdown> {
     costs[id] = cost_of(budget, budget.concepts[id], costs)
   }
 
+  proof sound_groups_have_totals(budget, costs)
   costs
 }
 
@@ -290,6 +297,30 @@ pub spec fn is_unfounded(budget: Budget, group: [Id]) -> Bool {
   }
 }
 
+// Whether no concept in `group` has a fault, and each uses only percentages and concepts that come
+// before it. Whatever has no fault or cycle below it is in such a group, with its parts.
+pub spec fn is_sound(budget: Budget, group: [Id]) -> Bool {
+  every at, id in group {
+    id < budget.concepts.size and is_sound_given(budget, budget.concepts[id], group[..at])
+  }
+}
+
+pub spec fn is_sound_given(budget: Budget, concept: Concept, parts: [Id]) -> Bool {
+  not concept.is_damaged
+    and (concept.price is :given(_) or not concept.lines.is_empty())
+    and every line in concept.lines {
+      line.factor is not :invalid
+        and line.concept is some(part)
+        and if mask_of(budget, line) is not none {
+          line.yield is :given(_)
+        } else if line.measurement() is some(sheet) {
+          parts.has(part) and sheet.tally(budget.terms.precision).total is not none
+        } else {
+          parts.has(part) and line.yield is not :invalid
+        }
+    }
+}
+
 // A percentage has no lines and no price of its own, so no cycle goes through one.
 pub spec fn takes_price(budget: Budget, id: Id) -> Bool {
   id < budget.concepts.size and budget.concepts[id].kind is not :percentage(_)
@@ -311,4 +342,40 @@ pub spec fn adds_up(concept: Concept, cost: Breakdown) -> Bool {
     } else {
       true
     }
+}
+
+// The lemmas, by induction over a group's concepts and then over a concept's rows.
+
+proof fn sound_groups_have_totals(budget: Budget, costs: [Breakdown]) {
+  require costs.size == budget.concepts.size
+  require every id, concept in budget.concepts { is_cost_of(costs[id], budget, concept, costs) }
+  claim every group: List<Id> {
+    if is_sound(budget, group) {
+      every id in group { costs[id].total is not none }
+    }
+  } by {
+    sound_has_totals(budget, costs, group, group.size)
+  }
+}
+
+proof fn sound_has_totals(budget: Budget, costs: [Breakdown], group: [Id], count: Int) {
+  require is_sound(budget, group), 0 <= count <= group.size, costs.size == budget.concepts.size
+  require every id, concept in budget.concepts { is_cost_of(costs[id], budget, concept, costs) }
+  claim every id in group[..count] { costs[id].total is not none }
+
+  if count == 0 { return }
+  sound_has_totals(budget, costs, group, count - 1)
+  id = group[count - 1]
+  sound_has_amounts(budget, costs, id, group[..count - 1], costs[id].rows.size)
+}
+
+proof fn sound_has_amounts(budget: Budget, costs: [Breakdown], id: Id, parts: [Id], count: Int) {
+  require id < budget.concepts.size, costs.size == budget.concepts.size
+  require is_sound_given(budget, budget.concepts[id], parts)
+  require is_cost_of(costs[id], budget, budget.concepts[id], costs)
+  require every part in parts { part < costs.size and costs[part].total is not none }
+  require 0 <= count <= costs[id].rows.size
+  claim every row in costs[id].rows[..count] { row.amount is not none }
+
+  if count > 0 { sound_has_amounts(budget, costs, id, parts, count - 1) }
 }
