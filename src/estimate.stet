@@ -3,12 +3,26 @@
 import ./audit
 import ./breakdown { Breakdown }
 import ./budget { Budget, Concept, Id }
-import ./number { Number }
+import ./number { Number, exact }
 import ./pricing
 import ./problems { Problems }
 import ./reader
 
 pub type Estimate { pub readonly budget: Budget, pub readonly costs: List<Breakdown> }
+  // Nothing comes between the pricing of a budget and the figures that a report is given.
+  claim @costs.size == @budget.concepts.size and every id, concept in @budget.concepts {
+    pricing.is_cost_of(@costs[id], @budget, concept, @costs)
+  }
+  claim every group: List<Id> {
+    if pricing.is_unfounded(@budget, group) {
+      every id in group { @costs[id].total is none }
+    }
+  }
+  claim every group: List<Id> {
+    if pricing.is_sound(@budget, group) {
+      every id in group { @costs[id].total is not none }
+    }
+  }
 
 pub fn Estimate.read(bytes: [u8], edit problems: Problems) -> Estimate {
   budget = reader.read(bytes, edit problems)
@@ -18,6 +32,17 @@ pub fn Estimate.read(bytes: [u8], edit problems: Problems) -> Estimate {
 }
 
 pub fn Estimate.price_of(self, id: Id, in_chapter: Bool) -> Number? {
+  // It's the price in every row that uses the concept in that way.
+  claim every parent, concept in @budget.concepts {
+    every at, line in concept.lines {
+      if line.concept == id
+          and pricing.takes_price(@budget, id)
+          and concept.is_chapter() == in_chapter {
+        exact(result) == exact(@costs[parent].rows[at].price)
+      }
+    }
+  }
+
   pricing.unit_price(@budget.concepts[id], try @costs[id].total, in_chapter, @budget.terms)
 }
 
