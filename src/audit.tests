@@ -24,6 +24,10 @@ test "every line of a cycle is reported, and no line that only leads to one" {
     ]
 }
 
+test "a cycle is reported even after a missing reference in the same decomposition" {
+  expect findings([`~C|A|~D|A|NOWHERE\\\`, `A|`]) == ["2: error: circular reference: A -> A"]
+}
+
 test "a part that's used twice isn't a cycle" {
   expect findings([`~C|A|~C|B|~C|C|||1|~D|A|B\\\C\\\C|~D|B|C|`]).is_empty()
 }

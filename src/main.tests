@@ -86,6 +86,64 @@ test "a bill needs exactly one root, with something in it" with scenarios {
   })
 }
 
+// Each fault begins on line 3, and the line that's expected is the one with the text at fault.
+test "each problem is reported once, at its own line and with its own severity" with scenarios {
+  with_tool(() => {
+    unsolved = "a formula for A can't be worked out, since it divides by zero"
+    (fault, expected) = each(
+      ("~K|2", "3: error: the ~K record breaks off without a closing |"),
+      ("~K|2\\\nx|", `4: error: ~K has "x" where a count of decimals from 0 to 99 should be`),
+      ("~K||\nx|", `4: error: ~K has "x" where a percentage should be`),
+      ("~C||m2|", "3: error: the ~C record has no code"),
+      ("~C|B\\\nA|", "4: error: the synonym A already names another concept"),
+      ("~C|B|||\nx|", `4: error: the price "x" isn't a number`),
+      (
+        "~C|B|||1\\2|",
+        "3: warning: this file has alternative prices, and only the first set is used",
+      ),
+      (
+        "~C|B|||9|~D|B|A|",
+        "3: warning: B states a price of 9, but its lines give 5.00, which is used",
+      ),
+      ("~C|B#|||9|\n~Y|R|B|", "3: warning: chapter B has no lines, so its stated price is used"),
+      ("~T|A|Cut", "3: warning: skipped a ~T record that breaks off without a closing |"),
+      ("~D|R|A|", "3: warning: this record replaces an earlier decomposition of R"),
+      ("~D|A||R|", "3: error: A is decomposed only in the unsupported third field"),
+      ("~Y|R|A\\\\\nx|", `4: error: the yield "x" isn't a number`),
+      ("~Y|R|A\\1\\0.0001|", "3: warning: the quantity of A in R rounds to zero"),
+      ("~M|Z||1|", `3: error: missing reference: "Z" is measured but isn't a line of any chapter`),
+      (
+        "~M|A||1|\n~Y|R|A|",
+        "3: error: A is on several lines, and the position doesn't say which is measured",
+      ),
+      ("~M|%||1|", "3: warning: skipped the measurement of a percentage"),
+      ("~M|A||1|\n~M|A||2|", "4: warning: this record replaces an earlier measurement of A"),
+      ("~M|A||\nx|", `4: error: the measured total "x" isn't a number`),
+      (
+        "~M|A||1|\n\\\\2|",
+        "3: warning: A states a quantity of 1, but measures 2.00, which is used",
+      ),
+      ("~M|A|||\\\\2\\\nx|", `4: error: the dimension "x" isn't a number`),
+      ("~M|A|||\n9\\\nSide\\2|", `4: error: "9" isn't a known kind of measurement row`),
+      ("~M|A|||3\\\n1/0\\\n2|", "4: error: {unsolved}"),
+      ("~M|A||1|3\\\n1/0\\\n2|", "4: warning: {unsolved}, so the stated total is used"),
+    )
+    result = run_command("bill -", input: "~C|R##|~C|A|||5|~C|%|\n~D|R|A\\\\\\%\\\\0.1|\n" + fault)
+    expect result.stderr == "-:{expected}\n"
+    expect result.exit_code == if expected.contains(": error: ") { 1 } else { 0 }
+  })
+}
+
+test "an unknown character set gets a warning" with scenarios {
+  with_tool(() => {
+    write_file("odd.bc3", concat(["~V|||||KOI8|~C|R##|~C|A|||5|~D|R|A|~T|A|", [0xf1], "|"]))
+    result = run_command("bill odd.bc3")
+    expect result.exit_code == 0
+    expect result.stderr
+      == "odd.bc3:1: warning: the character set \"KOI8\" is unknown, so the file is read as ANSI\n"
+  })
+}
+
 test "a file's text can't control the terminal" with scenarios {
   with_tool(() => {
     result =
@@ -138,6 +196,8 @@ test "expanding what has no price says so" with scenarios {
 
     result = run_command("expand - A", input: each("~C|A|", "~C|A|||5|~D|A|B|"))
     expect result.exit_code == 1 and has_row(result, "Price in a chapter ?")
+    expect run_command("expand - A", input: "~V|\n~C|A|").stderr
+      == "-:2: error: A has neither a price nor a decomposition\n"
   })
 }
 
