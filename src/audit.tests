@@ -48,6 +48,11 @@ test "a stated price is checked, with or without indirect costs" {
     == ["1: warning: chapter CH has no lines, so its stated price is used"]
 }
 
+test "a stated price may be an ingredient's or a chapter's, at its own precision" {
+  declared = `~K|||3\2\\3\3\\3\3\3\2\2\2\2\1\EUR|~C|B|||1.234|`
+  expect findings([declared, `~C|A|||1.2|~D|A|B|~C|CH#|||1.23|~D|CH|B|`]).is_empty()
+}
+
 test "a line that comes to nothing by accident gets a warning" {
   expect findings([
     `~C|A|~C|B|||0.004|~C|C|||5|~C|MO%|`,

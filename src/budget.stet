@@ -91,5 +91,5 @@ pub fn Budget.main_code(self, code: Str) -> Text {
 test "a code says what kind of concept it is" {
   expect kind_of("OBRA##") == :root and kind_of("01#") == :chapter and kind_of("I&D#") == :chapter
   expect kind_of("%CI") == :percentage("") and kind_of("MO&5%") == :percentage("MO")
-  expect kind_of("E07#2") == :cost
+  expect kind_of("E07#2") == :cost and kind_of("E07##2") == :cost
 }

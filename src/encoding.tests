@@ -10,6 +10,10 @@ test "UTF-8 is recognized whatever the file declares" {
   expect decoded(each("ANSI", "850", "UTF-8"), "ñ²€").text.ends_with("|ñ²€")
 }
 
+test "a file that declares UTF-8 is read as that, even with a bad byte" {
+  expect decoded("UTF-8", [0xc3, 0xb1, 0xff]) == Decoded { text: "~V|||||UTF-8|~T|A|ñ\u{fffd}" }
+}
+
 test "an unknown character set is read as ANSI, and named" {
   expect decoded("KOI8", [0xf1]) == Decoded { text: "~V|||||KOI8|~T|A|ñ", unknown_name: "KOI8" }
 }

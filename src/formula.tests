@@ -8,6 +8,7 @@ test "operators have their usual precedence" {
   expect value("a + B*c - 1") == "2.50" and value("(a+b) / -c") == "-10.00"
   expect value("12/a/b") == "2.00" and value("10-a-b") == "5.00"
   expect value("-a^2") == "-4.00" and value("a^b^2") == "512.00" and value("a^-2") == "0.25"
+  expect value("+a*+b") == "6.00"
   expect value("p*10^7") == "31,415,926.00"
 }
 
@@ -20,7 +21,7 @@ test "what can't be worked out exactly is refused" {
   expect value("a*d") fails :empty_variable
   expect value(each("1/(a-2)", "0^-1", "1/(1/0)")) fails :division_by_zero
   expect value("a^c") fails :fractional_power
-  expect value("9^9^9^9") fails :too_large
+  expect value(each("9^9^9^9", "9^99999999999999999999")) fails :too_large
   expect value("(".repeat(5000)) fails :too_large
 }
 

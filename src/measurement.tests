@@ -14,6 +14,12 @@ test "counts, dimensions, rows and the total each have their own precision" {
     == ["0.3 cost 30.00"]
 }
 
+test "a formula's row is rounded like any other, and a bare total like a sheet's" {
+  declared = `~K|||1\2\\\1\\\\\0\1\4\3\2\EUR|`
+  expect outcome_of(declared + one_item + `~M|R\A|||3\a/3\2|`) == ["0.6670 cost 66.70"]
+  expect outcome_of(declared + one_item + `~M|R\A||0.66666|`) == ["0.6667 cost 66.67"]
+}
+
 test "subtotals aren't counted again" {
   expect outcome_of(one_item + `~M|R\A|||\\2\\\\1\\2\\\\\\3\\\\2\\5|`) == ["5.000 cost 500.00"]
 }

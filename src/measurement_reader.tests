@@ -25,6 +25,10 @@ test "a measurement that fits no single line leaves its chapter unpriced" {
     == [unpriced, `1: error: missing reference: "B" is measured but isn't a line of "Z"`]
 }
 
+test "the measurements after one that fits no line are still read" {
+  expect outcome_of(repeated + `~M|Z\Y||7|~M|R\B||2|`)[0] == "1.000 2.000 1.000 cost 202.00"
+}
+
 test "a percentage isn't measured" {
   expect outcome_of(`~C|R##|~C|A|||100|~C|%|~D|R|A\\\%\\0.1|~M|R\%||7|`)
     == ["1.000 0.10000 cost 110.00", "1: warning: skipped the measurement of a percentage"]

@@ -1,3 +1,4 @@
+import ./budget { Kind }
 import ./helpers { budget_of, concept_in, number, outcome_of, problems_reading }
 
 fn child_codes(text: Str) -> List<Text> {
@@ -29,6 +30,20 @@ test "a later ~C changes only the fields that it fills" {
   expect wall.kind == :chapter and wall.unit == "" and wall.summary == "Wall"
   expect wall.price == :given(number("6"))
   expect problems_reading(text) == ["2: warning: this record updates A, which line 1 defines"]
+}
+
+test "a later ~C can make a concept a chapter or the root, and the root stays the root" {
+  (records, kind) = each(
+    (`~C|A|~C|A#|`, Kind.chapter),
+    (`~C|A#|~C|A##|`, Kind.root),
+    (`~C|A##|~C|A#|`, Kind.root),
+    (`~C|A#\B#2|~C|B#2|`, Kind.chapter),
+  )
+  expect concept_in(budget_of(records), "A").kind == kind
+}
+
+test "of several prices, the first is used" {
+  expect outcome_of(`~C|R##|~C|A|||5\7|~D|R|A|`)[0] == "1.000 cost 5.00"
 }
 
 test "~Y adds lines, and a second ~D replaces them" {
@@ -88,6 +103,7 @@ test "a cut after the fields that affect a price is harmless" {
     `~C|A|||12|~D|R|A|x`,
     `~C|A|||12|~D|R|A|~M|R\A|||\\1|label`,
     `~C|A|||12|~D|R|A|~K||||x`,
+    `~C|A|||12|~D|R|A|~T|A|Text|x`,
   )
   expect outcome_of("~C|R##|" + rest) == ["1.000 cost 12.00"]
 }

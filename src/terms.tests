@@ -44,6 +44,13 @@ test "the third field overrides the first, and a minus sign is ignored" {
   }
 }
 
+test "each precision that the third field leaves empty comes from the first" {
+  older = `~K|10\11\12\13\14\15\16\99\EUR\|`
+  expect terms_of(older + `|\\\\\\\\\\\\\\|`) == terms_of(older)
+  expect terms_of(older + `|\\\\\\\\\\\\\5\USD|`).precision
+    == Precision { ..terms_of(older).precision, compound_price: 5 }
+}
+
 test "a shorter third field ends at its currency" {
   terms = terms_of(`~K|||3\2\\3\3\\2\2\2\2\2\4\EUR\0\0\|`)
   expect terms.precision == Precision { partial: 4, measured: 4 }
