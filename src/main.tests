@@ -219,6 +219,56 @@ test "a sheet shows its subtotals, and a total that isn't its own" with scenario
   })
 }
 
+test "a chapter's sheets are all shown, with their comments and faults in place" with scenarios {
+  with_tool(() => {
+    input = `~C|R##|~C|A|||1|~C|B|||1|~C|C|||1|~D|R|A\\\B\\\C|`
+      + `~M|R\B||4|~M|R\C|||\North\\\\\\Wall\2\3\\\9\Odd\1|`
+    sheet_of_c: List<Text> = [
+      "Measurement of C, line 3 of R",
+      "Comment Count Length Width Height Partial Total",
+      "North",
+      "Wall 2.00 3.00 6.00",
+      "(unreadable) Odd 1.00 ?",
+      "Total ?",
+    ]
+    expect rows_of(run_command("measure - C", input: input).stdout) == sheet_of_c
+    expect rows_of(run_command("measure - R", input: input).stdout)[2..]
+      == ["(stated with no rows) 4.00", "Total 4.00"] + sheet_of_c
+  })
+}
+
+test "a long description wraps, and leaves the figures on its first row" with scenarios {
+  with_tool(() => {
+    (first, second, third) = ("a".repeat(40), "b".repeat(40), "c".repeat(40))
+    input = "~C|R##|~C|A|u|{first} {second} {third}|5|~D|R|A|"
+    expect rows_of(run_command("bill -", input: input).stdout)[3..]
+      == ["A u {first} 1.000 5.00 5.00", second, third, "TOTAL 5.00"]
+  })
+}
+
+test "an expansion shows defaults and unknown figures, and goes on past them" with scenarios {
+  with_tool(() => {
+    input = `~C|A|~C|B|~C|C|||5|~C|%|~D|A|NOWHERE\\\C\2\\B\1.0\3\%|~D|B|C|`
+    expect rows_of(run_command("expand - A", input: input).stdout) == [
+      "Price of A",
+      "Code Unit Description Quantity Price Amount",
+      "NOWHERE (not defined) 1.000 ? ?",
+      "C 2.000 5.00 10.00",
+      "(yield 1 × factor 2)",
+      "B 3.000 5.00 15.00",
+      "% ? ? ?",
+      "(of all the lines above)",
+      "Sum ?",
+      "Price in a chapter ?",
+      "Price of B",
+      "Code Unit Description Quantity Price Amount",
+      "C 1.000 5.00 5.00",
+      "Sum 5.00",
+      "Price as an ingredient 5.00",
+    ]
+  })
+}
+
 test "a file that can't be read, and a wrong command" with scenarios {
   with_tool(() => {
     expect run_command("bill x")

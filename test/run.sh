@@ -36,5 +36,11 @@ expect_text err 'circular.bc3:2: error: circular reference: R -> R'
 expect_exit 2 "$PROGRAM" bill missing
 expect_text err 'no such file or folder'
 
+# A full disk mustn't pass for a whole bill.
+if [ -w /dev/full ]; then
+  expect_exit 3 sh -c '"$0" bill ansi.bc3 > /dev/full' "$PROGRAM"
+  expect_text err 'the output is incomplete'
+fi
+
 expect_exit 0 "$PROGRAM" --help
 expect_text out usage
