@@ -1,7 +1,7 @@
 // Measurement sheets, which work a quantity out from counts and dimensions.
 import ./budget { Figure }
 import ./formula
-import ./number { Number }
+import ./number { Exact, Number, exact }
 import ./terms { Precision }
 
 pub data Sheet {
@@ -48,10 +48,16 @@ pub type Outcome = comment | partial(Number?) | subtotal(Number?) | unsolved(for
 pub data Tally { outcomes: List<Outcome>, total: Number? }
 
 pub fn Sheet.tally(self, precision: Precision) -> Tally {
+  claim result.outcomes.size == @rows.size
+  claim exact(result.total) == exact_total(result.outcomes, @stated, precision)
+
   zero = Number.zero(precision.partial)
   var outcomes = List<Outcome>(), running: Number? = zero, section: Number? = zero
   var expression: Str = ""
-  for row in @rows {
+  for at, row in @rows {
+    invariant outcomes.size == at
+    invariant exact(running) == exact_sum(outcomes, precision.partial)
+
     if row.kind is :formula { expression = row.comment }
     if row.is_measure() {
       outcome = measure(row, expression, precision)
@@ -72,10 +78,17 @@ pub fn Sheet.tally(self, precision: Precision) -> Tally {
   Tally { outcomes, total: total?.rounded(precision.measured) }
 }
 
-fn sum(left: Number?, right: Number?) -> Number? { (try left).plus(try right) }
+fn sum(left: Number?, right: Number?) -> Number? {
+  claim exact(result)
+    == if left is some(a) and right is some(b) { a.exact().plus(b.exact()) } else { none }
+
+  (try left).plus(try right)
+}
 
 // `expression` is the formula in force, which is empty if there's none.
 fn measure(row: Row, expression: Str, precision: Precision) -> Outcome {
+  claim result is :partial(_) | :unsolved(_)
+
   if row.kind is :lump(total) { return :partial(total.number()?.rounded(precision.measured)) }
   if row.kind is :unreadable or row.figures.has(:invalid) { return :partial(none) }
 
@@ -100,4 +113,27 @@ pub fn Row.rounded_figures(self, precision: Precision) -> List<Number?> {
   List.filled_by(@figures.size, at => {
     @figures[at].number()?.rounded(if at == 0 { precision.count } else { precision.dimension })
   })
+}
+
+// The terms of the claims.
+
+// A row that can't be read leaves no total, even if the file states one.
+pub spec fn exact_total(outcomes: [Outcome], stated: Figure, precision: Precision) -> Exact? {
+  if any outcome in outcomes { outcome is :partial(none) } { return none }
+  if exact_sum(outcomes, precision.partial) is some(total) {
+    return total.rounded(precision.measured)
+  }
+
+  if stated is :given(total) { total.exact().rounded(precision.measured) } else { none }
+}
+
+// The sum of the rows' results, without the subtotals.
+pub spec fn exact_sum(outcomes: [Outcome], places: Int) -> Exact? {
+  last = outcomes.last() else return Exact { units: 0, places }
+  before = try exact_sum(outcomes[..outcomes.size - 1], places)
+  match last {
+    :comment | :subtotal(_) => before
+    :partial(result_of_row) => before.plus(try exact(result_of_row))
+    :unsolved(_) => none
+  }
 }

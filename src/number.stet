@@ -58,6 +58,8 @@ pub spec fn Exact.times(self, other: Exact) -> Exact {
 }
 
 pub spec fn Exact.plus(self, other: Exact) -> Exact {
+  opaque
+
   places = max(@places, other.places)
   units =
     @units * big.power(10, places - @places) + other.units * big.power(10, places - other.places)
@@ -111,6 +113,7 @@ pub fn Number.plus(self, other: Number) -> Number {
     == @scaled() * big.power(10, result.places - @places)
       + other.scaled() * big.power(10, result.places - other.places)
   claim if @places == other.places { result.scaled() == @scaled() + other.scaled() }
+  claim result.exact() == @exact().plus(other.exact())
 
   if @places == other.places {
     return Number { units: @units.add(other.units), places: @places }
