@@ -54,8 +54,7 @@ pub fn Sheet.tally(self, precision: Precision) -> Tally {
   zero = Number.zero(precision.partial)
   var outcomes = List<Outcome>(), running: Number? = zero, section: Number? = zero
   var expression: Str = ""
-  for at, row in @rows {
-    invariant outcomes.size == at
+  for row in @rows {
     invariant exact(running) == exact_sum(outcomes, precision.partial)
 
     if row.kind is :formula { expression = row.comment }

@@ -27,18 +27,16 @@ pub fn parts_first(budget: Budget) -> Order {
   var pending: List<Id> = List.filled_by(count, id => id)
   while not pending.is_empty() {
     decreases (is_placed.count(placed => not placed), unchecked.sum(), pending.size)
-    invariant is_placed.size == count and unchecked.size == count and waiting_for.size == count
     invariant every id: Id { founded.has(id) == (id < count and is_placed[id]) }
-    invariant every at, id in founded {
-      not founded[..at].has(id) and needs_only(budget, id, founded[..at])
-    }
 
+    // The parts of the lines that have been checked are all placed.
     invariant every id, concept in budget.concepts {
       unchecked[id] <= concept.lines.size and every at in unchecked[id]..concept.lines.size {
         if needed_part(budget, concept.lines[at]) is some(part) { is_placed[part] }
       }
     }
 
+    // No concept is forgotten. So once none is pending, those that are left wait for each other.
     invariant every id, concept in budget.concepts {
       is_placed[id]
         or pending.has(id)
@@ -66,8 +64,6 @@ pub fn parts_first(budget: Budget) -> Order {
 
   var circular = List<Id>()
   for id in 0..count {
-    invariant every other: Id { circular.has(other) == (other < id and not is_placed[other]) }
-
     if not is_placed[id] { circular.push(id) }
   }
 

@@ -26,13 +26,14 @@ pub fn price_all(budget: Budget) -> List<Breakdown> {
   var costs = List.filled(budget.concepts.size, Breakdown { rows: [], total: none })
   Order { founded, circular } = ordering.parts_first(budget)
   for at, id in founded {
-    invariant costs.size == budget.concepts.size
     invariant every done in founded[..at] {
       is_cost_of(costs[done], budget, budget.concepts[done], costs)
         and needs_only(budget, done, founded[..at])
     }
 
     invariant every other in circular { costs[other].total is none }
+
+    // No concept on a cycle or above a missing reference can be the first of them to get a total.
     invariant every group: List<Id> {
       if is_unfounded(budget, group) {
         every member in group { costs[member].total is none }
@@ -44,7 +45,6 @@ pub fn price_all(budget: Budget) -> List<Breakdown> {
 
   // Each of these finds a part with no total, and so has none itself. It still has rows to show.
   for at, id in circular {
-    invariant costs.size == budget.concepts.size
     invariant every done in founded {
       is_cost_of(costs[done], budget, budget.concepts[done], costs)
     }
