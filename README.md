@@ -54,15 +54,33 @@ Dates, concept types, labels and currencies after the first are ignored. A certi
 is read as if it were a whole budget.
 
 ## What's proved, and what's tested
-Proved, for every input on which the code returns:
+The proofs begin with the budget as it was read, and end with the figures that the reports are given.
+Between those, this is proved for every budget on which the code returns:
 - Sums and products are exact, and rounding gives the nearest figure, with halves away from zero.
-- In a decomposition, each amount is its quantity × its price, rounded once, and the total is the sum
-  of the amounts.
-- A percentage applies to the sum of exactly the earlier lines that begin with its mask.
-- Once a file is read, a concept has no total if it's on a cycle, has a line whose code wasn't found,
-  or depends on one that does.
+- Each line of a decomposition gets a row with that line's own code and quantity, and with the price
+  that follows from its part's total. This holds in a faulty budget too, where a figure may be unknown.
+- Factors, yields, rates, amounts, sums, prices and indirect costs are each rounded at their own stage
+  of the table above. Only the items of a chapter take indirect costs.
+- Each amount is its quantity × its price, rounded once, and a total is the sum of the amounts.
+- A percentage applies to the sum of exactly the earlier lines that begin with its own mask.
+- The price that's worked out for a concept as an item, or as an ingredient, is the one in every row
+  that uses it in that way.
+- A measured total is the sum of its rows' results, without the subtotals, rounded once. If a formula
+  is unsolved it's the stated total, and if a row has no result for another reason there's none.
+- A concept has no total if it's on a cycle, has a line whose code wasn't found or whose quantity is
+  unknown, has neither a price nor lines, was marked as damaged, or depends on one that has no total.
+  If none of that is true of it or of anything below it, it does get a total.
 
-Only tested: reading the file, finding codes and masks, which precision each stage uses, indirect
-costs, measurements and formulas, that a sound budget does get a total, the messages and their line
-numbers, and the printed reports. Generated budgets are compared with an independent model, and a
-script runs 50,000 items and 100,000 levels of nesting, each in about a second.
+The claims about measured lines take a sheet's total, and whether the sheet is used at all, from the
+program's own code, and assume that it returns. It isn't proved that the program never panics.
+
+Only tested:
+- Reading the file. That includes which field of `~K` sets each precision, finding codes and masks,
+  noticing a record that's damaged or cut short, and matching a measurement to its line.
+- Which rows of a sheet count, each row's result, subtotals and formulas.
+- The messages, their lines and the exit code, including the warning for each kind of skipped record.
+- That the reports print the figures that they're given, each in its right place.
+
+An independent model writes out the bill and every expansion, row by row, for generated budgets and for
+a fixed one at many mixes of precision. A script runs 50,000 items and 100,000 levels of nesting, each
+in about a second.
