@@ -33,3 +33,10 @@ test "a percentage isn't measured" {
   expect outcome_of(`~C|R##|~C|A|||100|~C|%|~D|R|A\\\%\\0.1|~M|R\%||7|`)
     == ["1.000 0.10000 cost 110.00", "1: warning: skipped the measurement of a percentage"]
 }
+
+test "a measurement of an undefined code leaves no total, even if it names no chapter" {
+  expect outcome_of(repeated + `~M|BB||40|`) == [
+    "1.000 1.000 1.000 cost ?",
+    `1: error: missing reference: "BB" is measured but isn't a line of any chapter`,
+  ]
+}
