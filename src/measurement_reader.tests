@@ -1,4 +1,5 @@
-import ./helpers { outcome_of }
+import ./estimate { Estimate }
+import ./helpers { outcome_of, shown }
 
 const repeated = `~C|R##|~C|A|||100|~C|B\OLD|||1|~D|R|A\\\B\\\A|`
 
@@ -39,4 +40,44 @@ test "a measurement of an undefined code leaves no total, even if it names no ch
     "1.000 1.000 1.000 cost ?",
     `1: error: missing reference: "BB" is measured but isn't a line of any chapter`,
   ]
+}
+
+// Chapters 1 and 2 are in the root, and 3 is in 2. X is an ingredient of A.
+const chapters = `~C|R##|~C|1#|~C|2#|~C|3#|~C|A|~C|B|||20|~C|C|||300|~C|X|||4|`
+  + `~D|R|1\\\2|~D|1|A|~D|2|B\\\3|~D|3|C|~D|A|X|`
+
+fn totals_with(record: Str) -> List<Text> {
+  var problems = Problems()
+  estimate = Estimate.read(chapters + record, edit problems)
+  estimate.costs.map(cost => shown(cost.total))
+}
+
+fn expect_right_or_unknown(meant: Str, written: Str) {
+  right = totals_with(meant)
+  for id, total in totals_with(written) { expect total == right[id] or total == "?" }
+}
+
+test "whichever code of a measurement is wrong, each total is right or unknown" {
+  letter = each("M", "N")
+  (parent, child) = each(("1", "A"), ("2", "B"), ("3", "C"), ("R", "1"), ("2", "3"))
+  codes = each(
+    "TYPO",
+    "TYPO\\TYPO",
+    "{parent}\\TYPO",
+    "{each("TYPO", "R", "1", "2", "3", "A", "B")}\\{child}",
+  )
+  expect_right_or_unknown("~{letter}|{parent}\\{child}||7|", "~{letter}|{codes}||7|")
+}
+
+test "wherever a measurement is cut inside its codes, each total is right or unknown" {
+  meant = each(`~M|1\A||7|`, `~N|3#\C||7|`, `~M|B||7|`)
+  for size in 2..meant.size - 3 {
+    kept = meant.first_bytes(size)
+    if not kept.ends_with("|") { expect_right_or_unknown(meant, kept) }
+  }
+}
+
+test "a measurement that fits no line spares the chapters that neither of its codes points to" {
+  expect totals_with(each(`~M|1\TYPO||7|`, `~M|TYPO\A||7|`, `~M|R\A||7|`))[..4]
+    == ["?", "?", "320.00", "300.00"]
 }
