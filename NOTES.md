@@ -39,7 +39,8 @@ from another program has been tried. These readings can move a total, and should
   commands need no root, so they work on price books.
 - A chapter or a part that's used twice is counted each time, and its table is printed once.
 - A measurement's position is only used if its code is on several lines. One that fits no single line
-  is an error, and leaves the chapters that it may have been meant for unpriced.
+  is an error. It leaves unpriced the parent that it names and the chapters that hold its item, or
+  every chapter if there are none of those.
 - A measured quantity keeps at least the decimals of its sheet's total. In a row, an empty dimension
   is left out of the product, and a 0 makes it 0.
 - A formula can't be worked out if it's malformed, uses an empty figure, divides by zero, nests over

@@ -10,9 +10,12 @@ import ./records { Field, Record }
 // A line of a decomposition.
 data Place { parent: Id, at: Size }
 
-// The lines that have each parent's and child's code. A record needn't name a parent, so every
-// chapter's lines are also listed under an empty one.
-type Places = Map<(Text, Text), List<Place>>
+data Places {
+  // The lines that have each parent's and child's code. A record needn't name a parent, so every
+  // chapter's lines are also listed under an empty one.
+  by_codes: Map<(Text, Text), List<Place>> = Map(),
+  chapters: List<Id> = [],
+}
 
 pub fn attach_all(edit budget: Budget, all: [Record], edit problems: Problems) {
   places = index_places(budget)
@@ -26,12 +29,13 @@ pub fn attach_all(edit budget: Budget, all: [Record], edit problems: Problems) {
 }
 
 fn index_places(budget: Budget) -> Places {
-  var places: Places = Map()
+  var places = Places {}
   for parent, concept in budget.concepts {
+    if concept.is_chapter() { places.chapters.push(parent) }
     for at, line in concept.lines {
-      places.get_or_insert((concept.code, line.code), []).push(Place { parent, at })
+      places.by_codes.get_or_insert((concept.code, line.code), []).push(Place { parent, at })
       if concept.is_chapter() {
-        places.get_or_insert(("", line.code), []).push(Place { parent, at })
+        places.by_codes.get_or_insert(("", line.code), []).push(Place { parent, at })
       }
     }
   }
@@ -45,18 +49,13 @@ fn locate(edit budget: Budget, places: Places, record: Record, edit problems: Pr
   codes = record.field(1).subfields()
   parent = if codes.size > 1 { budget.main_code(codes[0].text) } else { "" }
   child = budget.main_code(codes.last()?.text else "")
-  candidates = places.get((parent, child)) else {
+  candidates = places.by_codes.get((parent, child)) else {
     where_sought = if parent.is_empty() { "any chapter" } else { "\"{parent}\"" }
     problems.error(
       record.line,
       "missing reference: \"{child}\" is measured but isn't a line of {where_sought}",
     )
-    if budget.find(parent) is some(id) {
-      budget.concepts[id].is_damaged = true
-    } else if places.get(("", child)) is some(elsewhere) {
-      mark_damaged(edit budget, elsewhere)
-    }
-
+    mark_damaged(edit budget, suspects(budget, places, parent, child))
     return none
   }
 
@@ -65,8 +64,15 @@ fn locate(edit budget: Budget, places: Places, record: Record, edit problems: Pr
     record.line,
     "{child} is on several lines, and the position doesn't say which is measured",
   )
-  mark_damaged(edit budget, candidates)
+  mark_damaged(edit budget, candidates.map(place => place.parent))
   none
+}
+
+// Either code may be the wrong one. If neither leads anywhere, any chapter may have been meant.
+fn suspects(budget: Budget, places: Places, parent: Str, child: Str) -> List<Id> {
+  var found: List<Id> = places.by_codes.get(("", child))?.map(place => place.parent) else []
+  if budget.find(parent) is some(id) { found.push(id) }
+  if found.is_empty() { places.chapters } else { found }
 }
 
 // The last of the positions counts the parent's lines from 1. It only matters if a code repeats.
@@ -78,8 +84,8 @@ fn choose(candidates: [Place], positions: Field) -> Place? {
   only
 }
 
-fn mark_damaged(edit budget: Budget, places: [Place]) {
-  for place in places { budget.concepts[place.parent].is_damaged = true }
+fn mark_damaged(edit budget: Budget, ids: [Id]) {
+  for id in ids { budget.concepts[id].is_damaged = true }
 }
 
 fn attach(

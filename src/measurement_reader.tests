@@ -27,7 +27,7 @@ test "a measurement that fits no single line leaves its chapter unpriced" {
 }
 
 test "the measurements after one that fits no line are still read" {
-  expect outcome_of(repeated + `~M|Z\Y||7|~M|R\B||2|`)[0] == "1.000 2.000 1.000 cost 202.00"
+  expect outcome_of(repeated + `~M|Z\Y||7|~M|R\B||2|`)[0] == "1.000 2.000 1.000 cost ?"
 }
 
 test "a percentage isn't measured" {
