@@ -97,6 +97,11 @@ test "a record that's cut inside any later field leaves no total, and is located
   }
 }
 
+test "a decomposition that's only in the third field, and is cut there, leaves no total" {
+  expect outcome_of(`~C|R##|~C|A|||10|~C|B|||7|~D|R|A|~D|A||B\1\2`)
+    == ["1.000 cost ?", "1: error: the ~D record breaks off without a closing |"]
+}
+
 test "a cut after the fields that affect a price is harmless" {
   rest = each(
     `~D|R|A|~C|A|u|Wall|12|0101`,
