@@ -97,6 +97,28 @@ test "a record that's cut inside any later field leaves no total, and is located
   }
 }
 
+// Every field of each record is filled or empty, in every combination, so this doesn't depend on
+// which of them the reader thinks important.
+test "a cut inside any field either changes no figure or is an error" {
+  (start, filled): (Str, List<Str>) = each(
+    (`~K|`, [`2\2\2\0\2\2\2\2\EUR`, `10\13`, `3\0`, `1`]),
+    (`~C|B|`, [`m2`, `Wall`, `12.5`, `010126`, `0`]),
+    (`~D|A|`, [`B\1\25`, `B\1\25\\`]),
+    (`~Y|A|`, [`B\1\25`, `B\1\25\\`]),
+    (`~M|R\A|`, [`1`, `24`, `\Side\2\12`, `Label`]),
+    (`~N|R\A|`, [`1`, `24`, `\Side\2\12`, `Label`]),
+  )
+  var kept = "~C|R##|~C|A|||5.5|~C|B|||7|~D|R|A\\1\\1.5\\B|" + start
+  last = each(0..filled.size)
+  for field in filled[..last] { kept.add("{each(field, "")}|") }
+
+  whole = outcome_of(kept + filled[last] + "|")[0]
+  for size in 1..=filled[last].size {
+    outcome = outcome_of(kept + filled[last].first_bytes(size)) catch Unreadable(_) { continue }
+    expect outcome[0] == whole or outcome.any(message => message.contains(": error: "))
+  }
+}
+
 test "a decomposition that's only in the third field, and is cut there, leaves no total" {
   expect outcome_of(`~C|R##|~C|A|||10|~C|B|||7|~D|R|A|~D|A||B\1\2`)
     == ["1.000 cost ?", "1: error: the ~D record breaks off without a closing |"]
