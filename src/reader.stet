@@ -123,7 +123,9 @@ fn describe(edit budget: Budget, record: Record, edit problems: Problems) {
 
 // ~D | parent | child \ factor \ yield \ … |, which replaces the parent's lines. ~Y adds to them.
 fn decompose(edit budget: Budget, record: Record, edit problems: Problems) {
-  var is_whole = check_whole(record, 2, edit problems)
+  // The third field matters if it's the only one with lines.
+  needed_fields: Size = if record.field(2).groups(3).is_empty() { 3 } else { 2 }
+  var is_whole = check_whole(record, needed_fields, edit problems)
   code = record.field(1).text
   id = budget.find(code) else return problems.error(
     record.line,
