@@ -81,3 +81,12 @@ test "a measurement that fits no line spares the chapters that neither of its co
   expect totals_with(each(`~M|1\TYPO||7|`, `~M|TYPO\A||7|`, `~M|R\A||7|`))[..4]
     == ["?", "?", "320.00", "300.00"]
 }
+
+test "a measurement that names no chapter is placed by its whole position" {
+  budget = `~C|R##|~C|1#|~C|2#|~C|A|||10|~D|R|1\\\2\\2|~D|1|A|~D|2|A|`
+  expect outcome_of(budget + `~M|A|1\1|4|~M|A|2\1|5|`) == ["1.000 2.000 cost 140.00"]
+}
+
+test "a root whose code is only ## can have measured items" {
+  expect outcome_of(`~C|##\R|~C|A|||10|~D|##|A|~M|##\A|1|4|`) == ["4.000 cost 40.00"]
+}
