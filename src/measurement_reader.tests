@@ -90,3 +90,48 @@ test "a measurement that names no chapter is placed by its whole position" {
 test "a root whose code is only ## can have measured items" {
   expect outcome_of(`~C|##\R|~C|A|||10|~D|##|A|~M|##\A|1|4|`) == ["4.000 cost 40.00"]
 }
+
+type Pick = Int where 0 <= it <= 11
+
+// A new line of one of the chapters so far. It holds a new subchapter, or one of two items.
+data Addition { chapter: Pick, item: Bool?, names_parent: Bool }
+
+data Chapter { code: Text, position: Text, quantities: List<Text> = [] }
+
+test "in any tree, each measurement reaches the line at its position" (additions: List<Addition>) {
+  root = each("R##", "##")
+  var file = "~C|{root}|~C|A|||1|~C|B|||1|"
+  var tree: List<Chapter> = [Chapter { code: root, position: "" }]
+  for number, addition in additions.first_items(20) {
+    at = addition.chapter % tree.size
+    parent = copy tree[at].code
+    position = "{tree[at].position}{tree[at].quantities.size + 1}\\"
+    if addition.item is some(is_first) {
+      item = if is_first { "A" } else { "B" }
+      codes = if addition.names_parent { "{parent}\\{item}" } else { "{item}" }
+      file.add("~Y|{parent}|{item}|~M|{codes}|{position}|{number + 2}|")
+      tree[at].quantities.push("{number + 2}.000")
+    } else {
+      file.add("~C|{number}#|||0|~Y|{parent}|{number}|")
+      tree[at].quantities.push("1.000")
+      tree.push(Chapter { code: "{number}#", position })
+    }
+  }
+
+  var problems = Problems()
+  estimate = Estimate.read(file, edit problems)
+  expect problems.messages().is_empty()
+  for chapter in tree {
+    id = estimate.budget.find(chapter.code) else panic("it's defined")
+    expect estimate.costs[id].rows.map(row => shown(row.quantity)) == chapter.quantities
+  }
+}
+
+test "among chapters, a position that doesn't lead to the item isn't guessed at" {
+  budget = `~C|R##|~C|1#|~C|2#|~C|A|||10|~C|B|||1|~D|R|1\\\2|~D|1|A\\\B|~D|2|B\\\A|`
+  position = each(`2\1`, `1`, "", `3\1`, `0\1`, `-1\1`, `x\1`, `1\1\1`, `1\3`)
+  expect outcome_of(budget + "~M|A|{position}|4|") == [
+    "1.000 1.000 cost ?",
+    "1: error: A is on several lines, and the position doesn't say which is measured",
+  ]
+}
