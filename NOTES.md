@@ -38,9 +38,11 @@ from another program has been tried. These readings can move a total, and should
 - A bill needs exactly one root (`##`), and warns of any chapter that it doesn't reach. The other
   commands need no root, so they work on price books.
 - A chapter or a part that's used twice is counted each time, and its table is printed once.
-- A measurement's position is only used if its code is on several lines. One that fits no single line
-  is an error. It leaves unpriced the parent that it names and the chapters that hold its item, or
-  every chapter if there are none of those.
+- A measurement's position is only used if its codes fit several lines. If they're in one parent, its
+  last number chooses. Otherwise the whole position has to lead from the root to one of them.
+- A measurement that fits no single line is an error. It leaves unpriced the parents of the lines that
+  it fits. If it fits none, that goes for the parent that it names and the chapters that hold its item,
+  or for every chapter if there are none of those.
 - A measured quantity keeps at least the decimals of its sheet's total. In a row, an empty dimension
   is left out of the product, and a 0 makes it 0.
 - A formula can't be worked out if it's malformed, uses an empty figure, divides by zero, nests over

@@ -11,10 +11,11 @@ import ./records { Field, Record }
 data Place { parent: Id, at: Size }
 
 data Places {
-  // The lines that have each parent's and child's code. A record needn't name a parent, so every
-  // chapter's lines are also listed under an empty one.
-  by_codes: Map<(Text, Text), List<Place>> = Map(),
+  // The lines that have each parent's and child's code, in the order of their parents. A record
+  // needn't name a parent, so every chapter's lines are also listed under none.
+  by_codes: Map<(Text?, Text), List<Place>> = Map(),
   chapters: List<Id> = [],
+  roots: List<Id> = [],
 }
 
 pub fn attach_all(edit budget: Budget, all: [Record], edit problems: Problems) {
@@ -32,10 +33,11 @@ fn index_places(budget: Budget) -> Places {
   var places = Places {}
   for parent, concept in budget.concepts {
     if concept.is_chapter() { places.chapters.push(parent) }
+    if concept.kind is :root { places.roots.push(parent) }
     for at, line in concept.lines {
       places.by_codes.get_or_insert((concept.code, line.code), []).push(Place { parent, at })
       if concept.is_chapter() {
-        places.by_codes.get_or_insert(("", line.code), []).push(Place { parent, at })
+        places.by_codes.get_or_insert((none, line.code), []).push(Place { parent, at })
       }
     }
   }
@@ -47,10 +49,11 @@ fn index_places(budget: Budget) -> Places {
 // been meant for lose their prices.
 fn locate(edit budget: Budget, places: Places, record: Record, edit problems: Problems) -> Place? {
   codes = record.field(1).subfields()
-  parent = if codes.size > 1 { budget.main_code(codes[0].text) } else { "" }
+  names_parent = codes.size > 1 and not codes[0].text.is_empty()
+  parent: Text? = if names_parent { budget.main_code(codes[0].text) } else { none }
   child = budget.main_code(codes.last()?.text else "")
   candidates = places.by_codes.get((parent, child)) else {
-    where_sought = if parent.is_empty() { "any chapter" } else { "\"{parent}\"" }
+    where_sought = if parent is some(code) { "\"{code}\"" } else { "any chapter" }
     problems.error(
       record.line,
       "missing reference: \"{child}\" is measured but isn't a line of {where_sought}",
@@ -59,7 +62,7 @@ fn locate(edit budget: Budget, places: Places, record: Record, edit problems: Pr
     return none
   }
 
-  if choose(candidates, record.field(2)) is some(place) { return place }
+  if choose(budget, places, candidates, record.field(2).subfields()) is some(place) { return place }
   problems.error(
     record.line,
     "{child} is on several lines, and the position doesn't say which is measured",
@@ -69,20 +72,33 @@ fn locate(edit budget: Budget, places: Places, record: Record, edit problems: Pr
 }
 
 // Either code may be the wrong one. If neither leads anywhere, any chapter may have been meant.
-fn suspects(budget: Budget, places: Places, parent: Str, child: Str) -> List<Id> {
-  var found: List<Id> = places.by_codes.get(("", child))?.map(place => place.parent) else []
-  if budget.find(parent) is some(id) { found.push(id) }
+fn suspects(budget: Budget, places: Places, parent: Text?, child: Str) -> List<Id> {
+  var found: List<Id> = places.by_codes.get((none, child))?.map(place => place.parent) else []
+  if parent is some(code) and budget.find(code) is some(id) { found.push(id) }
   if found.is_empty() { places.chapters } else { found }
 }
 
-// The last of the positions counts the parent's lines from 1. It only matters if a code repeats.
-fn choose(candidates: [Place], positions: Field) -> Place? {
+// The positions lead from the root down to a line, and only matter if a code repeats. Among the
+// lines of one parent, the last of them is enough.
+fn choose(budget: Budget, places: Places, candidates: [Place], positions: [Field]) -> Place? {
   if candidates.size == 1 { return candidates[0] }
 
-  position = try (try positions.subfields().last()).text.to_int()
-  [only] = candidates.filter(place => place.at + 1 == position) else return none
-  only
+  var parent = candidates[0].parent
+  last = try positions.last()
+  if candidates[candidates.size - 1].parent != parent {
+    [root] = places.roots else return none
+    parent = root
+    for position in positions[..positions.size - 1] {
+      parent = try (try budget.concepts[parent].lines.get(try index_of(position))).concept
+    }
+  }
+
+  place = Place { parent, at: try index_of(last) }
+  if candidates.has(place) { place } else { none }
 }
+
+// A position counts a parent's lines from 1.
+fn index_of(position: Field) -> Size? { Size.of(try (try position.text.to_int()).checked_sub(1)) }
 
 fn mark_damaged(edit budget: Budget, ids: [Id]) {
   for id in ids { budget.concepts[id].is_damaged = true }
