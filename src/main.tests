@@ -188,6 +188,14 @@ test "an expansion shows each rounding between a sum and the prices that are use
   })
 }
 
+test "an ingredient's expansion shows the rounding of its sum" with scenarios {
+  with_tool(() => {
+    input = `~K|2\2\2\3\4\3\2\2\EUR\|~C|P|~C|A|~C|B|||0.1|~D|P|A|~D|A|B\\12.349|`
+    expect rows_of(run_command("expand - A", input: input).stdout)[3..]
+      == ["Sum 1.2349", "Direct cost 1.235", "Price as an ingredient 1.24"]
+  })
+}
+
 test "expanding what has no price says so" with scenarios {
   with_tool(() => {
     expect run_command("expand garage.bc3 NADA")
