@@ -318,6 +318,9 @@ fn Job.footing(self, code: Code) -> List<Text> {
   is_simple = @lines_of(code).is_empty()
   sum = modeled(cost, if is_simple { 4 } else { @stages().di })
   var rows: List<Text> = [if is_simple { "Stated price {sum}" } else { "Sum {sum}" }]
+  direct = cost.map(known => round(known, @direct_places(code)))
+  direct_text = modeled(direct, @direct_places(code))
+  if not is_simple and direct_text != sum { rows.push("Direct cost {direct_text}") }
 
   users = @lines.filter(line => line.child == code).map(line => Code.all[line.parent])
   if users.any(user => not user.is_chapter()) {
@@ -325,9 +328,7 @@ fn Job.footing(self, code: Code) -> List<Text> {
     if not users.any(user => user.is_chapter()) { return rows }
   }
 
-  direct = cost.map(known => round(known, @direct_places(code)))
-  direct_text = modeled(direct, @direct_places(code))
-  if direct_text != sum { rows.push("Direct cost {direct_text}") }
+  if is_simple and direct_text != sum { rows.push("Direct cost {direct_text}") }
   if @indirect != 0 {
     indirect = modeled(direct.map(known => @indirect_costs(known)), @stages().di)
     rows.push("Indirect costs {written(@indirect)}% {direct_text} {indirect}")

@@ -5,6 +5,7 @@ import ./audit
 import ./budget { Budget, Concept, Id }
 import ./estimate { Estimate }
 import ./layout { Table, figure, heading, lines_table, paragraph }
+import ./number { Number }
 import ./pricing
 import ./problems { Problems }
 
@@ -65,6 +66,11 @@ fn add_prices(edit table: Table, estimate: Estimate, id: Id, roles: Roles) {
   total = estimate.costs[id].total
   per_unit = if concept.unit.is_empty() { "" } else { " per {concept.unit}" }
   table.add([], if concept.lines.is_empty() { "Stated price" } else { "Sum" }, [figure(total)])
+
+  // Both prices of a decomposition start from its direct cost. A stated price only becomes one in a
+  // chapter.
+  item = total.map(known => pricing.item_price(concept, known, terms))
+  if not concept.lines.is_empty() { add_direct_cost(edit table, item?.direct, total) }
   if roles.is_ingredient {
     price = estimate.price_of(id, in_chapter: false)
     table.add([], "Price{per_unit} as an ingredient", [figure(price)])
@@ -72,13 +78,15 @@ fn add_prices(edit table: Table, estimate: Estimate, id: Id, roles: Roles) {
   }
 
   // What nothing uses, as in a price book, is shown as it would be billed.
-  item = total.map(known => pricing.item_price(concept, known, terms))
-  if item?.direct != total { table.add([], "Direct cost", [figure(item?.direct)]) }
-
+  if concept.lines.is_empty() { add_direct_cost(edit table, item?.direct, total) }
   if not terms.indirect_percent.is_zero() {
     rate = "{terms.indirect_percent.text()}%"
     table.add([], "Indirect costs", [rate, figure(item?.direct), figure(item?.indirect)])
   }
 
   table.add([], "Price{per_unit} in a chapter", [figure(item?.price)])
+}
+
+fn add_direct_cost(edit table: Table, direct: Number?, total: Number?) {
+  if direct != total { table.add([], "Direct cost", [figure(direct)]) }
 }

@@ -178,8 +178,8 @@ test "an expansion shows each rounding between a sum and the prices that are use
     expect rows_of(run_command("expand - A", input: input).stdout)[2..] == [
       "B 1.111 1.111 1.2343",
       "Sum 1.2343",
-      "Price as an ingredient 1.230",
       "Direct cost 1.23",
+      "Price as an ingredient 1.230",
       "Indirect costs 3% 1.23 0.0369",
       "Price in a chapter 1.267",
     ]
