@@ -66,3 +66,8 @@ test "a line that comes to nothing by accident gets a warning" {
       "4: warning: the percentage MO% in A covers no earlier line",
     ]
 }
+
+test "a factor that wipes out a quantity gets a warning, even with no yield" {
+  expect findings([`~C|R##|~C|A|||1000|~D|R|A\0.0004|`, each("", `~M|R\A||5000|`)])
+    == ["1: warning: the quantity of A in R rounds to zero"]
+}
