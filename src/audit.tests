@@ -71,3 +71,16 @@ test "a factor that wipes out a quantity gets a warning, even with no yield" {
   expect findings([`~C|R##|~C|A|||1000|~D|R|A\0.0004|`, each("", `~M|R\A||5000|`)])
     == ["1: warning: the quantity of A in R rounds to zero"]
 }
+
+test "a yield or a measured total is warned of just when its line rounds it to zero" {
+  (factor, amount) = (each("", "0", "0.0004", "0.01", "-2"), each("", "0", "0.01", "-0.01", "5000"))
+  line = each(
+    "A\\{factor}\\{amount}|",
+    "A\\{factor}|~M|R\\A||{amount}|",
+    "A\\{factor}|~M|R\\A|||\\\\{amount}|",
+  )
+  file = "~C|R{each("##", "")}|~C|A|||1000|~D|R|" + line
+  quantity = pricing.price_all(budget_of(file))[0].rows[0].quantity else panic("it has no fault")
+  is_wiped_out = quantity.is_zero() and factor != "0" and amount != "0"
+  expect findings([file]).has("1: warning: the quantity of A in R rounds to zero") == is_wiped_out
+}
