@@ -29,7 +29,8 @@ from another program has been tried. These readings can move a total, and should
 - A number has digits, a sign and a point. One with a comma or an exponent is an error.
 - Codes are case-sensitive. A mask is compared with a concept's main code, even on a line that uses a
   synonym. A code that ends with `#` is a chapter, even if it has `%` or `&` in it.
-- A percentage that covers no line, and a price or a yield that rounds to zero, get a warning.
+- A percentage that covers no line, and a line's price or quantity that rounds to zero, get a warning.
+  A measurement whose own rows or total round to zero doesn't.
 - A later `~C` updates the fields that it fills, and a later `~D`, `~M` or `~K` replaces the earlier
   one, each with a warning.
 - Text after a record's last `|` is ignored. If it stands where a field that affects a price should

@@ -2,11 +2,10 @@
 import graph { Graph }
 import ./breakdown { Breakdown, covers }
 import ./budget { Budget, Concept, Id, Line }
-import ./measurement { Sheet }
+import ./measurement { Sheet, Tally }
 import ./number { Number }
 import ./pricing
 import ./problems { Problems }
-import ./terms { Precision }
 
 pub fn check(budget: Budget, costs: [Breakdown], edit problems: Problems) {
   dependencies = dependencies_in(budget)
@@ -111,17 +110,20 @@ fn check_line(budget: Budget, costs: [Breakdown], id: Id, at: Size, edit problem
     problems.warn(line.source_line, "the price of {subject} rounds to zero")
   }
 
+  var yield = pricing.or_one(line.yield)
   if line.measurement() is some(sheet) {
-    check_measurement(line, sheet, budget.terms.precision, edit problems)
-  } else if line.factor.number()?.is_zero() != true
-      and is_lost(line.yield.number(), rows[at].quantity) {
+    tally = sheet.tally(budget.terms.precision)
+    check_measurement(line, sheet, tally, edit problems)
+    yield = tally.total
+  }
+
+  if line.factor.number()?.is_zero() != true and is_lost(yield, rows[at].quantity) {
     problems.warn(line.source_line, "the quantity of {subject} rounds to zero")
   }
 }
 
 // The standard has the rows prevail over the record's total and the decomposition's yield.
-fn check_measurement(line: Line, sheet: Sheet, precision: Precision, edit problems: Problems) {
-  tally = sheet.tally(precision)
+fn check_measurement(line: Line, sheet: Sheet, tally: Tally, edit problems: Problems) {
   for at, outcome in tally.outcomes {
     :unsolved(fault) = outcome else continue
     source_line = sheet.rows[at].source_line

@@ -144,7 +144,7 @@ fn with_factor(yield: Number, factor: Figure, factor_places: Size) -> Number? {
   yield.times((try or_one(factor)).rounded(factor_places)).rounded(yield.places)
 }
 
-fn or_one(figure: Figure) -> Number? {
+pub fn or_one(figure: Figure) -> Number? {
   if figure is :absent { Number.whole(1) } else { figure.number() }
 }
 
