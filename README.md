@@ -61,7 +61,8 @@ Between those, this is proved for every budget on which the code returns:
   that follows from its part's total. This holds in a faulty budget too, where a figure may be unknown.
 - Factors, yields, rates, amounts, sums, prices and indirect costs are each rounded at their own stage
   of the table above. Only the items of a chapter take indirect costs.
-- Each amount is its quantity × its price, rounded once, and a total is the sum of the amounts.
+- Each amount is its quantity × its price, rounded once, and a total is the sum of the amounts. That
+  includes each chapter's total, and the bill's.
 - A percentage applies to the sum of exactly the earlier lines that begin with its own mask.
 - The price that's worked out for a concept as an item, or as an ingredient, is the one in every row
   that uses it in that way.

@@ -1,7 +1,7 @@
 // A budget that has been read, priced and checked. Every report prints from one of these, and so
 // they all show the same figures.
 import ./audit
-import ./breakdown { Breakdown }
+import ./breakdown { Breakdown, is_sum_of }
 import ./budget { Budget, Concept, Id }
 import ./number { Number, exact }
 import ./pricing
@@ -42,6 +42,20 @@ pub fn Estimate.price_of(self, id: Id, in_chapter: Bool) -> Number? {
       }
     }
   }
+
+  // No row uses the root, so this is what makes the bill's total the sum of its amounts.
+  claim if @budget.concepts[id] is Concept { kind: :root | :chapter, is_damaged: false, lines, .. }
+      and not lines.is_empty() {
+    is_sum_of(result, @costs[id].rows, "", @budget.terms.precision.chapter_amount)
+  }
+
+  // It follows from the concept's own total, whether or not any row uses it.
+  claim exact(result)
+    == if @costs[id].total is some(total) {
+      pricing.exact_price(@budget.concepts[id], total.exact(), in_chapter, @budget.terms)
+    } else {
+      none
+    }
 
   pricing.unit_price(@budget.concepts[id], try @costs[id].total, in_chapter, @budget.terms)
 }

@@ -152,6 +152,9 @@ pub fn or_one(figure: Figure) -> Number? {
 // of a chapter and an ingredient of another item, and only the first takes indirect costs.
 pub fn unit_price(concept: Concept, total: Number, in_chapter: Bool, terms: Terms) -> Number {
   claim result.exact() == exact_price(concept, total.exact(), in_chapter, terms)
+  claim if concept.is_chapter() and total.places == terms.precision.chapter_amount {
+    result.exact() == total.exact()
+  }
 
   precision = terms.precision
   if concept.is_chapter() { return total.rounded(precision.chapter_amount) }
