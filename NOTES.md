@@ -8,7 +8,26 @@ from another program has been tried. These readings can move a total, and should
   declared decimals apply to the rate as a percent, so it stays 2.75%.
 - **Which prices take the indirect costs of `~K`?** Here, every item directly under a chapter, with
   or without a decomposition, and nothing deeper.
-- **Does a measurement's formula carry on to later rows?** Here it does, until the next formula.
+- **Does a measurement's formula carry on to later rows?** Here it does, until the next formula,
+  even into the rows of a `~N`, and even if it has no variables. So `5*4` makes each later row 20.
+- **Does the total of a `~N` cover its own rows, or the whole sheet?** Here neither it nor the `~M`'s
+  is checked against the rows. If the `~N` has only comments, its total is added to the sheet.
+- **Should the third field of `~D` be read?** It may say which lines each percentage covers. Here it's
+  skipped with a warning, and the masks decide.
+
+The spec leaves these to the owner.
+
+- **Should a record with no owner withhold the bill's total?** A `~D` or `~Y` whose parent isn't
+  defined, or a `~C`, `~D` or `~Y` that's cut inside its code, is an error, but no figure becomes `?`.
+- **Should a file that may be cut short be questioned?** A cut just after a `|` looks like a whole
+  record. An item that lost its lines then takes its stated price, with no message.
+- **Should a certification or an update get a warning?** Here it's billed as a whole budget with none.
+- **Should a dimension that rounds to zero get a warning?** At 2 decimals, a thickness of 0.004 makes
+  its row 0. That's only noticed if the file states a different quantity.
+- **Should a percentage that looks like an item get a warning?** `S&S`, with a unit, a price and a
+  quantity of 1, is billed as 100% of the earlier lines that begin with `S`.
+- **May an item contain a chapter, as when a chapter's code lacks its `#`?** Here that chapter's items
+  take indirect costs twice. They're in the total, though a warning says that no chapter contains it.
 
 ## Rules that must always hold
 1. My figures are exact. Nothing is lost but by rounding to the decimals that my file declares, and
@@ -32,9 +51,10 @@ from another program has been tried. These readings can move a total, and should
 - A percentage that covers no line, and a line's price or quantity that rounds to zero, get a warning.
   A measurement whose own rows or total round to zero doesn't.
 - A later `~C` updates the fields that it fills, and a later `~D`, `~M` or `~K` replaces the earlier
-  one, each with a warning.
+  one, each with a warning. A `~D` with no lines changes nothing.
 - Text after a record's last `|` is ignored. If it stands where a field that affects a price should
-  be, the record counts as cut short, which is an error.
+  be, the record counts as cut short, which is an error. The third field of a `~D` is such a field if
+  its second is empty.
 - A fault in `~K` stops every report. It may declare up to 99 decimals.
 - A bill needs exactly one root (`##`), and warns of any chapter that it doesn't reach. The other
   commands need no root, so they work on price books.
@@ -44,6 +64,7 @@ from another program has been tried. These readings can move a total, and should
 - A measurement that fits no single line is an error. It leaves unpriced the parents of the lines that
   it fits. If it fits none, that goes for the parent that it names and the chapters that hold its item,
   or for every chapter if there are none of those.
+- `measure` shows the sheets of a chapter's own lines, and not those of its subchapters.
 - A measured quantity keeps at least the decimals of its sheet's total. In a row, an empty dimension
   is left out of the product, and a 0 makes it 0.
 - A formula can't be worked out if it's malformed, uses an empty figure, divides by zero, nests over

@@ -9,7 +9,8 @@ decimals. Build it with `stet build`, which writes tmp/main, and try the example
 
 A file named `-` is standard input. Problems go to standard error, as in
 `job.bc3:21: error: missing reference: AMORT uses "PCEM", which isn't defined`. A figure that depends
-on an error is printed as `?`, and the rest are still priced.
+on an error is printed as `?`, and the rest are still priced. Lines whose parent can't be found are
+left out with an error but no `?`, so check the exit code before you rely on a total.
 
 The exit code is 0 if there were only warnings, 1 if the file has an error anywhere, 2 for a wrong
 command, an unknown code or a file that can't be opened, and 3 if output was lost.
@@ -45,7 +46,8 @@ from memory and hasn't been tried on other programs' files, so see the open ques
 Left out, with a warning:
 - Every other record, such as parametric concepts (`~P`), changes of code (`~B`), specifications and
   attachments.
-- Alternative prices after the first, and the third field of `~D`.
+- Alternative prices after the first, and the third field of `~D`. A decomposition that's only in that
+  field is an error.
 - Formulas with functions or fractional powers. The sheet's stated total is used, if it has one.
 - Overheads, profit, discount and VAT. The bill's total is the cost of execution, and a line under
   it says so if the file declares any of them.
