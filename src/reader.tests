@@ -167,3 +167,8 @@ test "every kind of record but the eight that are read gets a warning of its own
 test "a file with no concepts is refused" {
   expect budget_of(each("", "hello", "~V|a|")) fails Unreadable { .. }
 }
+
+test "lines whose parent isn't defined aren't billed as nothing" {
+  expect outcome_of(`~C|R##|~C|1#|||0|~C|A|||10|~D|R|1|~D|01|A\\5|`)
+    == ["1.000 cost ?", `1: error: missing reference: "01" is decomposed but not defined`]
+}
