@@ -1,5 +1,6 @@
 import ./budget { Kind }
-import ./helpers { budget_of, concept_in, number, outcome_of, problems_reading }
+import ./helpers { budget_of, concept_in, number, outcome_of, problems_reading, shown }
+import ./pricing
 
 fn child_codes(text: Str) -> List<Text> {
   concept_in(budget_of(text), "A").lines.map(line => line.code)
@@ -171,4 +172,25 @@ test "a file with no concepts is refused" {
 test "lines whose parent isn't defined aren't billed as nothing" {
   expect outcome_of(`~C|R##|~C|1#|||0|~C|A|||10|~D|R|1|~D|01|A\\5|`)
     == ["1.000 cost ?", `1: error: missing reference: "01" is decomposed but not defined`]
+}
+
+// The totals of the root, of its chapters 1 and 2, and of chapter 3, which is in 2.
+fn chapter_totals_with(record: Str) -> List<Text> {
+  file = `~C|R##|~C|1#|~C|2#|~C|3#|||0|~C|A|~C|B|||20|~C|X|||4|~C|NEW|||500|`
+    + `~D|R|1\\\2|~D|1|A|~D|2|B\\\3|~D|A|X|`
+  pricing.price_all(budget_of(file + record))[..4].map(cost => shown(cost.total))
+}
+
+test "however a decomposition's parent is lost, each chapter's total is right or unknown" {
+  (letter, parent) = (each("D", "Y"), each("R##", "1", "2#", "3", "A", "B", "X"))
+  right = chapter_totals_with("~{letter}|{parent}|NEW|")
+  rest = each("|TYPO|NEW|", "|0{parent}|NEW|", "||NEW|", "|{parent}NEW|", "|{parent}", "")
+  for id, total in chapter_totals_with("~{letter}{rest}") {
+    expect total == right[id] or total == "?"
+  }
+}
+
+test "the lines of an undefined concept that's in use spare the chapters that don't use it" {
+  expect chapter_totals_with(each(`~Y|1|GONE|~D|GONE#|NEW|`, `~Y|GONE|NEW|~Y|1|GONE#|`))
+    == ["?", "?", "20.00", "0"]
 }
