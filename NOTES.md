@@ -17,8 +17,11 @@ from another program has been tried. These readings can move a total, and should
 
 The spec leaves these to the owner.
 
-- **Should a record with no owner withhold the bill's total?** A `~D` or `~Y` whose parent isn't
-  defined, or a `~C`, `~D` or `~Y` that's cut inside its code, is an error, but no figure becomes `?`.
+- **Should a fault in a `~C`'s codes withhold the bill's total?** One with no code, or that's cut inside
+  its code, is an error, but no figure becomes `?`. The same goes for a synonym that already names
+  another concept, which keeps the name.
+- **Should a stray decomposition or measurement withhold items' figures too?** Here it withholds the
+  totals of chapters, and the item that it was meant for is shown without it.
 - **Should a file that may be cut short be questioned?** A cut just after a `|` looks like a whole
   record. An item that lost its lines then takes its stated price, with no message.
 - **Should a certification or an update get a warning?** Here it's billed as a whole budget with none.
@@ -52,6 +55,8 @@ The spec leaves these to the owner.
   A measurement whose own rows or total round to zero doesn't.
 - A later `~C` updates the fields that it fills, and a later `~D`, `~M` or `~K` replaces the earlier
   one, each with a warning. A `~D` with no lines changes nothing.
+- A `~D` or `~Y` whose parent isn't defined is an error. Unless some line uses that code, it leaves
+  every chapter unpriced.
 - Text after a record's last `|` is ignored. If it stands where a field that affects a price should
   be, the record counts as cut short, which is an error. The third field of a `~D` is such a field if
   its second is empty.

@@ -9,8 +9,9 @@ decimals. Build it with `stet build`, which writes tmp/main, and try the example
 
 A file named `-` is standard input. Problems go to standard error, as in
 `job.bc3:21: error: missing reference: AMORT uses "PCEM", which isn't defined`. A figure that depends
-on an error is printed as `?`, and the rest are still priced. Lines whose parent can't be found are
-left out with an error but no `?`, so check the exit code before you rely on a total.
+on an error is printed as `?`, and the rest are still priced. If it's unclear where a decomposition or
+a measurement belongs, the totals of chapters become `?`, but their items' figures are shown without
+it. Some errors in a `~C`'s codes leave no `?`, so check the exit code before you rely on a figure.
 
 The exit code is 0 if there were only warnings, 1 if the file has an error anywhere, 2 for a wrong
 command, an unknown code or a file that can't be opened, and 3 if output was lost.

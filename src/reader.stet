@@ -29,6 +29,13 @@ pub fn read(bytes: [u8], edit problems: Problems) -> Budget {
     if record.letter == "T" { describe(edit budget, record, edit problems) }
   }
 
+  // Such lines may have been meant for any concept, and so any chapter's total may be wrong.
+  if has_stray_lines(budget, all) {
+    for edit concept in budget.concepts {
+      if concept.is_chapter() { concept.is_damaged = true }
+    }
+  }
+
   measurement_reader.attach_all(edit budget, all, edit problems)
   budget
 }
@@ -154,6 +161,24 @@ fn decompose(edit budget: Budget, record: Record, edit problems: Problems) {
 
   parent.lines.append(lines)
   if not is_whole { parent.is_damaged = true }
+}
+
+// Whether some ~D or ~Y names a parent that's neither defined nor used. If a line uses the code,
+// then it's the ~C that's missing, and whatever depends on that line has no price anyway.
+fn has_stray_lines(budget: Budget, all: [Record]) -> Bool {
+  var undefined_parts = Set<Text>()
+  for concept in budget.concepts {
+    for line in concept.lines {
+      if line.concept is none { undefined_parts.add(line.code) }
+    }
+  }
+
+  all.any(record => {
+    parent = record.field(1).text
+    record.letter is "D" | "Y"
+      and budget.find(parent) is none
+      and not undefined_parts.has(without_marks(parent))
+  })
 }
 
 fn read_lines(budget: Budget, field: Field, parent: Str, edit problems: Problems) -> List<Line> {
