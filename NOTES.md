@@ -14,6 +14,10 @@ from another program has been tried. These readings can move a total, and should
   is checked against the rows. If the `~N` has only comments, its total is added to the sheet.
 - **Should the third field of `~D` be read?** It may say which lines each percentage covers. Here it's
   skipped with a warning, and the masks decide.
+- **Is `~M|1\|` a measurement of `1`, or one that has lost its item's code?** Here the last `\` is
+  optional, so it sets the quantity of the whole of chapter 1.
+- **May the third field of `~K` have 13 precisions?** Here its currency has to follow 12 or 14, and
+  after 12 it has to have a letter, unlike `€`. Otherwise the file is refused.
 
 The spec leaves these to the owner.
 
@@ -24,6 +28,8 @@ The spec leaves these to the owner.
   totals of chapters, and the item that it was meant for is shown without it.
 - **Should a file that may be cut short be questioned?** A cut just after a `|` looks like a whole
   record. An item that lost its lines then takes its stated price, with no message.
+- **Should surplus fields get a warning?** A record that has lost its `~` becomes more fields of the
+  one before it, and so may be ignored with no message.
 - **Should a certification or an update get a warning?** Here it's billed as a whole budget with none.
 - **Should a dimension that rounds to zero get a warning?** At 2 decimals, a thickness of 0.004 makes
   its row 0. That's only noticed if the file states a different quantity.
