@@ -31,6 +31,7 @@ pub fn price_all(budget: Budget) -> List<Breakdown> {
         and needs_only(budget, done, founded[..at])
     }
 
+    // The next loop relies on these still having no total.
     invariant every other in circular { costs[other].total is none }
 
     // No concept on a cycle or above a missing reference can be the first of them to get a total.
