@@ -144,6 +144,45 @@ test "an unknown character set gets a warning" with scenarios {
   })
 }
 
+fn bill_of(lines: [Str], line_end: Str = "\n") -> CommandResult {
+  write_file("job.bc3", lines.join(line_end) + line_end)
+  run_command("bill job.bc3")
+}
+
+test "a chapter that has lost its # isn't billed with indirect costs twice" with scenarios {
+  with_tool(() => {
+    result = bill_of([
+      `~K||10|`,
+      `~C|R##||Job|`,
+      `~C|1||Structure|`,
+      `~C|11#||Walls|`,
+      `~C|A|m2|Wall|100|`,
+      `~C|B|u|Door|50|`,
+      `~D|R|1\1\1\B\1\2\|`,
+      `~D|1|11\1\1\|`,
+      `~D|11|A\1\1\|`,
+    ])
+    expect result.stdout.lines() == [
+      "Bill of quantities for R: Job",
+      "",
+      "Summary",
+      "Code  Unit  Description  Quantity  Price  Amount",
+      "1           Structure       1.000      ?       ?",
+      "B     u     Door            2.000  55.00  110.00",
+      "            TOTAL                              ?",
+      "",
+      "The items' prices include 10% of indirect costs.",
+      "",
+      "NOT PRICED: each figure shown as ? depends on an error in the file.",
+    ]
+    expect result.exit_code == 1
+    expect result.stderr.lines() == [
+      "job.bc3:4: warning: no chapter of the bill contains chapter 11",
+      "job.bc3:8: error: the item 1 contains the chapter 11, so check whether 1 should end with #",
+    ]
+  })
+}
+
 test "a file's text can't control the terminal" with scenarios {
   with_tool(() => {
     result =
