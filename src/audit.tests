@@ -39,6 +39,13 @@ test "a missing price or rate is an error where it's used" {
   ]
 }
 
+test "each line that puts a chapter in an item is an error, even if nothing uses the item" {
+  fault = "error: the item A contains the chapter CH, so check whether A should end with #"
+  defined = "~C|A|~C|B|||1|~C|CH{each("#", "##")}\\OLD|||0|" + each("", "~D|CH|B|")
+  expect findings([defined, `~D|A|B\\\`, `CH\\0|`, `~Y|A|OLD|`]) == ["3: {fault}", "4: {fault}"]
+  expect findings([defined, `~D|A|CH|~D|A|B|`]).is_empty()
+}
+
 test "a stated price is checked, with or without indirect costs" {
   rest = `~K||10|~C|B|||5|~D|A|B\\2\|`
   expect findings(["~C|A|||{each("10", "11.00", "10.001", "0", "")}|", rest]).is_empty()

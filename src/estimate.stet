@@ -23,6 +23,19 @@ pub type Estimate { pub readonly budget: Budget, pub readonly costs: List<Breakd
       every id in group { @costs[id].total is not none }
     }
   }
+  // No work takes indirect costs twice. Only a chapter adds them, and an item that has a total is
+  // made of percentages and of other items that have one, so no chapter is anywhere below it.
+  claim every id, item in @budget.concepts {
+    if item.kind is :cost and @costs[id].total is not none {
+      every line in item.lines {
+        line.concept is some(part) and part < @costs.size and match @budget.concepts[part].kind {
+          :root | :chapter => false
+          :percentage(_) => true
+          :cost => @costs[part].total is not none
+        }
+      }
+    }
+  }
 
 pub fn Estimate.read(bytes: [u8], edit problems: Problems) -> Estimate {
   budget = reader.read(bytes, edit problems)

@@ -196,6 +196,7 @@ fn total(priced: [PricedLine]) -> Integer? {
 fn Job.cost(self, code: Code, above: [Code]) -> Integer? {
   if code is :undefined or above.has(code) { return none }
   if @lines_of(code).is_empty() { return millionths(@prices[Int(code)]) }
+  if not code.is_chapter() and @lines_of(code).any(line => line.child.is_chapter()) { return none }
   total(@priced_lines(code, above))
 }
 
@@ -338,7 +339,8 @@ fn Job.footing(self, code: Code) -> List<Text> {
 }
 
 // Random lines seldom nest, so `spine` gives the yields of a chain down from the root. `wild` may
-// be a missing reference, or close a cycle. Twelve more lines keep the model quick.
+// be a missing reference, close a cycle or put a chapter in an item. Twelve more lines keep the
+// model quick.
 test "prices and reports agree with the model" (generated: Job, spine: [Stated?; 5], wild: Use?) {
   var lines = generated.lines.filter(line => line.parent < Int(line.child) < Int(Code.undefined))
   lines.truncate(12)
@@ -383,6 +385,17 @@ test "each precision of the third field applies to its own stages alone" {
   var places: [Decimals; 14] = [each(2, 3); 14]
   places[each(0..14)] = each(0, 1, 4)
   expect_as_modeled(awkward_job(:third(places)))
+}
+
+// In a generated job, a chapter inside an item nearly always closes a cycle too.
+test "the reports on an item that contains a chapter agree with the model" {
+  lines: List<Use> = [
+    plain_use(:root, :item, 20_000),
+    plain_use(:item, :crew, 30_000),
+    plain_use(each(Code.item, Code.crew), :chapter, 10_000),
+    plain_use(:chapter, :labor, 40_000),
+  ]
+  expect_as_modeled(Job { ..awkward_job(:first([2; 8])), lines })
 }
 
 // Compares each concept's price, the whole bill and the whole of each expansion.

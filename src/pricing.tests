@@ -33,6 +33,29 @@ test "indirect costs are added once, to the items of a chapter" {
   expect total_of("R", text) == "330.00"
 }
 
+// R, A, B and C each hold work of 100.00, and may use any of those after them.
+test "however chapters and items nest, no work takes indirect costs twice" {
+  codes = ["R", "A", "B", "C"]
+  marks = ["##", each("", "#"), each("", "#"), each("", "#")]
+  var text = "~K||10|~C|WORK|||100|", work = [1; 4], is_misnested = [false; 4]
+  for parent in reverse 0..4 {
+    text.add("~C|{codes[parent]}{marks[parent]}|~Y|{codes[parent]}|WORK|")
+    for part in parent + 1..4 {
+      if each(true, false) { continue }
+      text.add("~Y|{codes[parent]}|{codes[part]}|")
+      work[parent] += work[part]
+      if is_misnested[part] or (marks[parent] == "" and marks[part] != "") {
+        is_misnested[parent] = true
+      }
+    }
+  }
+
+  for at, code in codes {
+    once = work[at] * if marks[at] == "" { 100 } else { 110 }
+    expect total_of(code, text) == if is_misnested[at] { "?" } else { "{once}.00" }
+  }
+}
+
 test "a percentage in a chapter covers the items before it" {
   expect total_of("R", `~K||10|~C|R##|~C|A|||100|~C|%|||7|~D|R|A\\2\%\\0.05\|`) == "231.00"
 }
