@@ -35,8 +35,6 @@ The spec leaves these to the owner.
   its row 0. That's only noticed if the file states a different quantity.
 - **Should a percentage that looks like an item get a warning?** `S&S`, with a unit, a price and a
   quantity of 1, is billed as 100% of the earlier lines that begin with `S`.
-- **May an item contain a chapter, as when a chapter's code lacks its `#`?** Here that chapter's items
-  take indirect costs twice. They're in the total, though a warning says that no chapter contains it.
 
 ## Rules that must always hold
 1. My figures are exact. Nothing is lost but by rounding to the decimals that my file declares, and
@@ -47,10 +45,13 @@ The spec leaves these to the owner.
    depends on it. I'm told which line of the file is at fault.
 5. When I expand a price, I see the same figures that the bill used.
 6. I'm told about every kind of record that was skipped.
+7. No work takes indirect costs twice.
 
 ## Other rules
 - An empty factor or yield is 1. A percentage with no rate is an error, and so is a concept that's
   used but has neither a price nor lines. A price written as 0 is a price.
+- An item that contains a chapter or the root is an error at each such line, even if nothing uses the
+  item. It has no price, and nor has whatever depends on it. The chapter keeps its own total.
 - A chapter with no lines takes its stated price, with a warning unless that's 0.
 - A stated price of 0 isn't compared with its decomposition. Any other may agree with or without
   indirect costs.

@@ -72,8 +72,10 @@ Between those, this is proved for every budget on which the code returns:
 - A measured total is the sum of its rows' results, without the subtotals, rounded once. If a formula
   is unsolved it's the stated total, and if a row has no result for another reason there's none.
 - A concept has no total if it's on a cycle, has a line whose code wasn't found or whose quantity is
-  unknown, has neither a price nor lines, was marked as damaged, or depends on one that has no total.
-  If none of that is true of it or of anything below it, it does get a total.
+  unknown, has neither a price nor lines, was marked as damaged, is an item that contains a chapter,
+  or depends on one that has no total. If none of that is true of it or of anything below it, it does
+  get a total.
+- No work takes the indirect costs of `~K` twice, since no chapter is anywhere below a priced item.
 
 The claims about measured lines take a sheet's total, and whether the sheet is used at all, from the
 program's own code, and assume that it returns. It isn't proved that the program never panics.

@@ -95,6 +95,11 @@ fn check_line(budget: Budget, costs: [Breakdown], id: Id, at: Size, edit problem
   rows = costs[id].rows
   part_id = line.concept else return  // The reader has reported it.
   part = budget.concepts[part_id]
+  if budget.is_chapter_in_item(parent, line) {
+    fault = "the item {parent.code} contains the chapter {line.code}"
+    problems.error(line.source_line, "{fault}, so check whether {parent.code} should end with #")
+  }
+
   subject = "{line.code} in {parent.code}"
   if part.kind is :percentage(mask) {
     if line.yield is :absent {

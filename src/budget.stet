@@ -81,6 +81,11 @@ pub fn kind_of(code: Str) -> Kind {
 
 pub fn Concept.is_chapter(self) -> Bool { @kind is :root | :chapter }
 
+// An item can't contain a chapter, whose own items already have their indirect costs.
+pub fn Budget.is_chapter_in_item(self, parent: Concept, line: Line) -> Bool {
+  not parent.is_chapter() and line.concept is some(id) and @concepts[id].is_chapter()
+}
+
 pub fn Budget.find(self, code: Str) -> Id? { try @ids.get(without_marks(code)) }
 
 // The code that stands for a synonym. One that isn't defined just loses its marks.

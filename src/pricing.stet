@@ -80,7 +80,10 @@ fn cost_of(budget: Budget, concept: Concept, costs: [Breakdown]) -> Breakdown {
   entries = concept.lines.map(line => entry_for(budget, concept, line, costs))
   var cost = breakdown.work_out(entries, places)
   if concept.lines.is_empty() { cost.total = concept.price.number() }
-  if concept.is_damaged { cost.total = none }
+  if concept.is_damaged or concept.lines.any(line => budget.is_chapter_in_item(concept, line)) {
+    cost.total = none
+  }
+
   cost
 }
 
@@ -268,7 +271,7 @@ pub spec fn is_cost_of(
   }
 
   has_rows
-    and if concept.is_damaged {
+    and if concept.is_damaged or (not in_chapter and holds_chapter(budget, concept)) {
       cost.total is none
     } else if not concept.lines.is_empty() {
       is_sum_of(cost.total, cost.rows, "", places)
@@ -277,6 +280,12 @@ pub spec fn is_cost_of(
     } else {
       cost.total is none
     }
+}
+
+pub spec fn holds_chapter(budget: Budget, concept: Concept) -> Bool {
+  any line in concept.lines {
+    line.concept is some(part) and budget.concepts.get(part)?.kind is some(:root | :chapter)
+  }
 }
 
 pub spec fn mask_of(budget: Budget, line: Line) -> Text? {
@@ -311,6 +320,7 @@ pub spec fn is_sound(budget: Budget, group: [Id]) -> Bool {
 
 pub spec fn is_sound_given(budget: Budget, concept: Concept, parts: [Id]) -> Bool {
   not concept.is_damaged
+    and (concept.kind is :root | :chapter or not holds_chapter(budget, concept))
     and (concept.price is :given(_) or not concept.lines.is_empty())
     and every line in concept.lines {
       line.factor is not :invalid
