@@ -183,6 +183,26 @@ test "a chapter that has lost its # isn't billed with indirect costs twice" with
   })
 }
 
+test "a problem is located in a file whose lines end with CR alone" with scenarios {
+  with_tool(() => {
+    result = bill_of([`~C|R##||Job|`, `~C|A|m2|Wall|5|`, `~D|R|A\1\9\`, `Z\1\1\|`], line_end: "\r")
+    expect result.stdout.lines() == [
+      "Bill of quantities for R: Job",
+      "",
+      "Summary",
+      "Code  Unit  Description    Quantity  Price  Amount",
+      "A     m2    Wall              9.000   5.00   45.00",
+      "Z           (not defined)     1.000      ?       ?",
+      "            TOTAL                                ?",
+      "",
+      "NOT PRICED: each figure shown as ? depends on an error in the file.",
+    ]
+    expect result.exit_code == 1
+    expect result.stderr
+      == "job.bc3:4: error: missing reference: R uses \"Z\", which isn't defined\n"
+  })
+}
+
 test "a file's text can't control the terminal" with scenarios {
   with_tool(() => {
     result =
