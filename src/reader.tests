@@ -194,3 +194,35 @@ test "the lines of an undefined concept that's in use spare the chapters that do
   expect chapter_totals_with(each(`~Y|1|GONE|~D|GONE#|NEW|`, `~Y|GONE|NEW|~Y|1|GONE#|`))
     == ["?", "?", "20.00", "0"]
 }
+
+table LineEnd | text: Str {
+  cr          | "\r"
+  lf          | "\n"
+  cr_lf       | "\r\n"
+}
+
+// The gaps are between records, fields and subfields, and in a text. Each may mix its line ends.
+test "CR, LF and CR LF each end one line, wherever they are" (gaps: [List<LineEnd>; 7]) {
+  pieces: [(Str, Str); 7] = [
+    (`~C|A|~T|A|A long`, ""),
+    (`text|`, ""),
+    (`~X|`, "warning: skipped an unsupported ~X record"),
+    (`~C|B|||`, ""),
+    (`x|~D|A|B\`, `error: the price "x" isn't a number`),
+    (`y\1\`, `error: the factor "y" isn't a number`),
+    (`GONE|`, `error: missing reference: A uses "GONE", which isn't defined`),
+  ]
+  var text = "", line = 1, expected = List<Text>()
+  for at, (piece, problem) in pieces {
+    for end in gaps[at] {
+      if end is :lf and text.ends_with("\r") { text.add(" ") }  // Or they'd be one CR LF.
+      text.add(end.text)
+      line += 1
+    }
+
+    text.add(piece)
+    if not problem.is_empty() { expected.push("{line}: {problem}") }
+  }
+
+  expect problems_reading(text).sorted() == expected.sorted()
+}
