@@ -46,6 +46,7 @@ The spec leaves these to the owner.
 5. When I expand a price, I see the same figures that the bill used.
 6. I'm told about every kind of record that was skipped.
 7. No work takes indirect costs twice.
+8. A problem has the same line number, whichever line ends my file uses.
 
 ## Other rules
 - An empty factor or yield is 1. A percentage with no rate is an error, and so is a concept that's
@@ -55,6 +56,7 @@ The spec leaves these to the owner.
 - A chapter with no lines takes its stated price, with a warning unless that's 0.
 - A stated price of 0 isn't compared with its decomposition. Any other may agree with or without
   indirect costs.
+- CR, LF and CR LF each end one line, and a file may mix them.
 - A number has digits, a sign and a point. One with a comma or an exponent is an error.
 - Codes are case-sensitive. A mask is compared with a concept's main code, even on a line that uses a
   synonym. A code that ends with `#` is a chapter, even if it has `%` or `&` in it.

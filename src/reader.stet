@@ -8,7 +8,8 @@ import ./terms
 
 pub fn read(bytes: [u8], edit problems: Problems) -> Budget {
   decoded = encoding.decode(bytes)
-  all = records.split(decoded.text)
+  text = records.with_lf_ends(decoded.text)
+  all = records.split(text)
   if not all.any(record => record.letter == "C") {
     fail Unreadable { line: 1, message: "this isn't a BC3 budget, since it has no ~C record" }
   }

@@ -55,6 +55,10 @@ pub fn text_at(subfields: [Field], index: Size) -> Str { subfields.get(index)?.t
 // Whether the record breaks off in the middle of one of its first `count` fields.
 pub fn Record.is_cut_within(self, count: Size) -> Bool { @has_tail and @fields.size <= count }
 
+// CR, LF and CR LF each end one line. After this, nothing can depend on which a file uses.
+pub fn with_lf_ends(text: Str) -> Text { text.replace("\r\n", "\n").replace("\r", "\n") }
+
+// Lines are counted by their LFs.
 pub fn split(text: Str) -> List<Record> {
   pieces = Field { text, line: 1 }.split('~')
   pieces[1..].map(piece => {
