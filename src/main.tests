@@ -203,6 +203,26 @@ test "a problem is located in a file whose lines end with CR alone" with scenari
   })
 }
 
+test "a ~K with 13 precisions and then € is used" with scenarios {
+  with_tool(() => {
+    result = bill_of([
+      `~K|||1\2\\3\3\\3\2\2\2\2\2\2\€\|`,
+      `~C|R##||Job|`,
+      `~C|A|m2|Wall|5.1234|`,
+      `~D|R|A\1\9.26\|`,
+    ])
+    expect result.exit_code == 0 and result.stderr == ""
+    expect result.stdout.lines() == [
+      "Bill of quantities for R: Job",
+      "",
+      "Summary",
+      "Code  Unit  Description  Quantity  Price  Amount",
+      "A     m2    Wall              9.3  5.123   47.64",
+      "            TOTAL (€)                      47.64",
+    ]
+  })
+}
+
 test "a file's text can't control the terminal" with scenarios {
   with_tool(() => {
     result =
