@@ -56,6 +56,36 @@ test "a shorter third field ends at its currency" {
   expect terms.precision == Precision { partial: 4, measured: 4 }
 }
 
+// A third field's first `count` precisions. Each differs from the rest, and from its default.
+fn counts(count: Size) -> List<Text> { List.filled_by(count, at => "{20 + at}") }
+
+fn with_third_field(subfields: [Text]) -> Terms {
+  terms_of(`~K|10\11\12\13\14\15\16\17\ESP||` + subfields.join("\\") + "|")
+}
+
+test "any currency may follow 12, 13 or 14 precisions, and the missing ones count as empty" {
+  currency: Text = each("EUR", "Pts.", "US$", "$", "€", "£", "₧", "zł", "円")
+  var given = counts(each(12, 13, 14))
+  if each(false, true) { given[given.size - 1] = "" }
+  following: List<Text> = each([], [""], counts(given.size) + ["USD"])
+
+  var padded = copy given
+  padded.grow_to(14, "")
+  expect with_third_field(given + [currency] + following)
+    == Terms { precision: with_third_field(padded).precision, currency }
+}
+
+test "a malformed count is refused wherever it is, and isn't taken for a currency" {
+  var given = counts(each(12, 13, 14))
+  at = each(0..given.size)
+  given[at] = each("2.5", "2,5", "100", "+2", "-", "?", "2x", "1e1", "2€", "²")
+  expect with_third_field(given + [each("", "EUR", "€")]) fails Unreadable { .. }
+
+  // A word can only be told from a currency by the real one after it.
+  given[at] = "two"
+  expect with_third_field(given + ["EUR"]) fails Unreadable { .. }
+}
+
 test "indirect costs are read, and other markups are noticed" {
   expect terms_of(`~K||3.5\0\0|`).indirect_percent.text() == "3.5"
   expect not terms_of(`~K||3.5\0\0|`).has_markups and terms_of(`~K||\13\6\\21|`).has_markups
