@@ -16,8 +16,6 @@ from another program has been tried. These readings can move a total, and should
   skipped with a warning, and the masks decide.
 - **Is `~M|1\|` a measurement of `1`, or one that has lost its item's code?** Here the last `\` is
   optional, so it sets the quantity of the whole of chapter 1.
-- **May the third field of `~K` have 13 precisions?** Here its currency has to follow 12 or 14, and
-  after 12 it has to have a letter, unlike `€`. Otherwise the file is refused.
 
 The spec leaves these to the owner.
 
@@ -70,6 +68,9 @@ The spec leaves these to the owner.
   be, the record counts as cut short, which is an error. The third field of a `~D` is such a field if
   its second is empty.
 - A fault in `~K` stops every report. It may declare up to 99 decimals.
+- The currency in the third field of `~K` may follow 12, 13 or 14 precisions, and the missing ones
+  count as empty. It's the last subfield in those places that has a letter or a currency sign, and no
+  digit. Any malformed count before it, such as `2.5` or `2x`, is a fault.
 - A bill needs exactly one root (`##`), and warns of any chapter that it doesn't reach. The other
   commands need no root, so they work on price books.
 - A chapter or a part that's used twice is counted each time, and its table is printed once.

@@ -1,4 +1,5 @@
 // The ~K record, which declares how many decimals each stage keeps, and the budget's surcharges.
+import unicode
 import ./number { Number }
 import ./problems { Unreadable }
 import ./records { Field, Record, text_at }
@@ -83,9 +84,21 @@ fn read_group(field: Field, size: Size) -> Group {
   }
 }
 
-// Earlier editions lack the third field's last two precisions, so the currency comes sooner.
+// The third field may lack its last one or two precisions, so that the currency comes sooner. The
+// longest reading is tried first, since a word before the real currency is a malformed count.
 fn third_field_size(field: Field) -> Size {
-  if text_at(field.subfields(), 12).bytes.any(byte => byte.is_letter()) { 12 } else { 14 }
+  subfields = field.subfields()
+  for size in reverse 12..=14 {
+    if is_currency(text_at(subfields, size)) { return size }
+  }
+
+  14
+}
+
+// Such as EUR, Pts., US$ or €, but not a mistyped count such as 2x.
+fn is_currency(text: Str) -> Bool {
+  not text.bytes.any(byte => byte.is_digit())
+    and text.chars.any(c => unicode.is_letter(c) or unicode.category(c) is :currency_symbol)
 }
 
 // A negative count means "at most", which rounds in the same way.
