@@ -223,6 +223,31 @@ test "a ~K with 13 precisions and then € is used" with scenarios {
   })
 }
 
+test "an item that's taken for a percentage keeps its figures, with a warning" with scenarios {
+  with_tool(() => {
+    result = bill_of([
+      `~C|R##||Job|`,
+      `~C|SOLERA|m2|Slab|20|`,
+      `~C|S&S|u|Health and safety|1500|`,
+      `~D|R|SOLERA\1\100\S&S\1\1\|`,
+    ])
+    expect result.exit_code == 0
+    expect result.stdout.lines() == [
+      "Bill of quantities for R: Job",
+      "",
+      "Summary",
+      "Code    Unit  Description                             Quantity     Price    Amount",
+      "SOLERA  m2    Slab                                     100.000     20.00  2,000.00",
+      "S&S     u     Health and safety                       100.000%  2,000.00  2,000.00",
+      "              (of the lines above that begin with S)",
+      "              TOTAL                                                       4,000.00",
+    ]
+    expect result.stderr
+      == "job.bc3:4: warning: the percentage S&S in R is 100% or more, "
+        + "so check its rate (0.03 is 3%), and that it isn't an item with % or & in its code\n"
+  })
+}
+
 test "a file's text can't control the terminal" with scenarios {
   with_tool(() => {
     result =
