@@ -91,3 +91,32 @@ test "a yield or a measured total is warned of just when its line rounds it to z
   is_wiped_out = quantity.is_zero() and factor != "0" and amount != "0"
   expect findings([file]).has("1: warning: the quantity of A in R rounds to zero") == is_wiped_out
 }
+
+test "a percentage is warned of just when its quantity is 100% or more, of either sign" {
+  // The quantity is the factor × the rate, as rounded.
+  (factor, rate, is_large) = each(
+    ("", "1", true),
+    ("1", "1.0", true),
+    ("", "3", true),
+    ("", "0.999995", true),
+    ("", "0.999994", false),
+    ("", "0.03", false),
+    ("", "0", false),
+    ("4", "0.25", true),
+    ("-4", "0.25", true),
+    ("4", "0.24999", false),
+    ("0.5", "1", false),
+    ("0", "7", false),
+  )
+  code = each("%", "S&S", "S%")
+  found = findings([
+    "~C|R{each("##", "")}|~C|SLAB|||20|~C|{code}|u||{each("", "1500")}|~D|R|SLAB\\1\\100\\",
+    "{code}\\{factor}\\{each("", "-")}{rate}|",
+  ])
+  expect found.size == if is_large { 1 } else { 0 }
+  expect found.all(text => text.starts_with("2: warning: the percentage {code} in R is 100% or"))
+}
+
+test "a large percentage is warned of even if what it covers has no price" {
+  expect findings([`~C|A|~C|%|~D|A|GONE\\\%\\1|`])[0].contains("is 100% or more")
+}
