@@ -31,8 +31,6 @@ The spec leaves these to the owner.
 - **Should a certification or an update get a warning?** Here it's billed as a whole budget with none.
 - **Should a dimension that rounds to zero get a warning?** At 2 decimals, a thickness of 0.004 makes
   its row 0. That's only noticed if the file states a different quantity.
-- **Should a percentage that looks like an item get a warning?** `S&S`, with a unit, a price and a
-  quantity of 1, is billed as 100% of the earlier lines that begin with `S`.
 
 ## Rules that must always hold
 1. My figures are exact. Nothing is lost but by rounding to the decimals that my file declares, and
@@ -60,6 +58,8 @@ The spec leaves these to the owner.
   synonym. A code that ends with `#` is a chapter, even if it has `%` or `&` in it.
 - A percentage that covers no line, and a line's price or quantity that rounds to zero, get a warning.
   A measurement whose own rows or total round to zero doesn't.
+- A percentage whose quantity (factor × rate, as rounded) is 100% or more, of either sign, gets a
+  warning at its line, since it may be an item such as `S&S`. It's still billed as a percentage.
 - A later `~C` updates the fields that it fills, and a later `~D`, `~M` or `~K` replaces the earlier
   one, each with a warning. A `~D` with no lines changes nothing.
 - A `~D` or `~Y` whose parent isn't defined is an error. Unless some line uses that code, it leaves

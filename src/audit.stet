@@ -109,6 +109,11 @@ fn check_line(budget: Budget, costs: [Breakdown], id: Id, at: Size, edit problem
     if not rows[..at].any(row => covers(mask, row.code)) {
       problems.warn(line.source_line, "the percentage {subject} covers no earlier line")
     }
+
+    if rows[at].quantity is some(rate) and rate.has_whole_part() {
+      advice = "check its rate (0.03 is 3%), and that it isn't an item with % or & in its code"
+      problems.warn(line.source_line, "the percentage {subject} is 100% or more, so {advice}")
+    }
   } else if has_no_price(part) {
     problems.error(line.source_line, "{subject} has neither a price nor a decomposition")
   } else if is_lost(costs[part_id].total, rows[at].price) {

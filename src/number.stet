@@ -135,6 +135,9 @@ pub fn Number.hundredth(self) -> Number { Number { units: @units, places: @place
 
 pub fn Number.is_zero(self) -> Bool { @units.is_zero() }
 
+// Whether the number is 1 or more, or -1 or less.
+pub fn Number.has_whole_part(self) -> Bool { @units.abs().compare(@denominator()) >= 0 }
+
 // Writes every decimal place, with commas between the thousands.
 pub fn Number.text(self) -> Text {
   digits = @units.magnitude.decimal().pad_start(@places + 1, '0')
