@@ -248,6 +248,31 @@ test "an item that's taken for a percentage keeps its figures, with a warning" w
   })
 }
 
+const nine_walls: List<Str> = [
+  "Bill of quantities for R: Job",
+  "",
+  "Summary",
+  "Code  Unit  Description  Quantity  Price  Amount",
+  "A     m2    Wall            9.000   5.00   45.00",
+  "            TOTAL                          45.00",
+]
+
+test "a record that has lost its ~ is still left out, with a warning" with scenarios {
+  with_tool(() => {
+    result = bill_of([
+      `~C|R##||Job|`,
+      `~C|A|m2|Wall|5|`,
+      `~C|B|u|Brick|7|`,
+      `~D|R|A\1\9\|`,
+      `~T|A|A brick wall.|`,
+      `D|A|B\1\2\|`,
+    ])
+    expect result.exit_code == 0 and result.stdout.lines() == nine_walls
+    expect result.stderr
+      == "job.bc3:6: warning: this line begins with D|, so check whether a record has lost its ~\n"
+  })
+}
+
 test "a file's text can't control the terminal" with scenarios {
   with_tool(() => {
     result =
