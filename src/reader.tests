@@ -226,3 +226,41 @@ test "CR, LF and CR LF each end one line, wherever they are" (gaps: [List<LineEn
 
   expect problems_reading(text).sorted() == expected.sorted()
 }
+
+// The lines that are warned of as records with no ~, even if the file is then refused.
+fn lines_that_lost_tilde(text: Str) -> List<Text> {
+  var problems = Problems()
+  _ = read(text, edit problems) catch Unreadable(_) { Budget {} }
+  problems.messages()
+    .filter(message => message.ends_with("lost its ~"))
+    .map(message => "{message.cut_text(": warning: ").0}")
+}
+
+test "whichever records lose their ~, each is warned of" (is_lost: [Bool; 10], end: LineEnd) {
+  whole = [
+    `K||10|`,
+    `V|Owner|`,
+    `C|R##|`,
+    `C|A|||5|`,
+    `D|R|A|`,
+    `Y|R|A|`,
+    `T|A|Text|`,
+    `M|R\A|1|2|`,
+    `N|R\A|1|3|`,
+    `X|`,
+  ]
+  var text: Text = each("", "\u{feff}"), expected = List<Text>()
+  for at, record in whole {
+    if is_lost[at] { expected.push("{at + 1}") } else { text.add("~") }
+    text.add(record + end.text)
+  }
+
+  expect lines_that_lost_tilde(text) == expected
+}
+
+test "only a line that begins with one capital letter and then | is taken for a lost record" {
+  start = "~C|A|~T|A|\n"
+  expect lines_that_lost_tilde(start + each("A|", "Z|", "A||")) == ["2"]
+  other = each("", "A", "AB|", "a|", "1|", "@|", "[|", "|", "||", `A\|`, "A B|", "~A|", "ñ|")
+  expect lines_that_lost_tilde(start + other).is_empty()
+}
