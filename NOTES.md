@@ -26,8 +26,6 @@ The spec leaves these to the owner.
   totals of chapters, and the item that it was meant for is shown without it.
 - **Should a file that may be cut short be questioned?** A cut just after a `|` looks like a whole
   record. An item that lost its lines then takes its stated price, with no message.
-- **Should surplus fields get a warning?** A record that has lost its `~` becomes more fields of the
-  one before it, and so may be ignored with no message.
 - **Should a certification or an update get a warning?** Here it's billed as a whole budget with none.
 - **Should a dimension that rounds to zero get a warning?** At 2 decimals, a thickness of 0.004 makes
   its row 0. That's only noticed if the file states a different quantity.
@@ -67,6 +65,9 @@ The spec leaves these to the owner.
 - Text after a record's last `|` is ignored. If it stands where a field that affects a price should
   be, the record counts as cut short, which is an error. The third field of a `~D` is such a field if
   its second is empty.
+- A record that has lost its `~` is read as more fields of the one before it. Each line of the file
+  whose first two characters are a capital from A to Z and `|` gets a warning, even if it's a sound
+  part of a longer record. Surplus fields are otherwise ignored, with no message.
 - A fault in `~K` stops every report. It may declare up to 99 decimals.
 - The currency in the third field of `~K` may follow 12, 13 or 14 precisions, and the missing ones
   count as empty. It's the last subfield in those places that has a letter or a currency sign, and no

@@ -95,7 +95,11 @@ test "each problem is reported once, at its own line and with its own severity" 
       ("~K|2\\\nx|", `4: error: ~K has "x" where a count of decimals from 0 to 99 should be`),
       ("~K||\nx|", `4: error: ~K has "x" where a percentage should be`),
       ("~C||m2|", "3: error: the ~C record has no code"),
-      ("~C|B\\\nA|", "4: error: the synonym A already names another concept"),
+      (
+        "~C|B\\\nA|",
+        "4: warning: this line begins with A|, so check whether a record has lost its ~\n"
+          + "-:4: error: the synonym A already names another concept",
+      ),
       ("~C|B|||\nx|", `4: error: the price "x" isn't a number`),
       (
         "~C|B|||1\\2|",

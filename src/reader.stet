@@ -9,6 +9,7 @@ import ./terms
 pub fn read(bytes: [u8], edit problems: Problems) -> Budget {
   decoded = encoding.decode(bytes)
   text = records.with_lf_ends(decoded.text)
+  warn_of_lost_tildes(text, edit problems)
   all = records.split(text)
   if not all.any(record => record.letter == "C") {
     fail Unreadable { line: 1, message: "this isn't a BC3 budget, since it has no ~C record" }
@@ -39,6 +40,16 @@ pub fn read(bytes: [u8], edit problems: Problems) -> Budget {
 
   measurement_reader.attach_all(edit budget, all, edit problems)
   budget
+}
+
+// A record with no ~ becomes more fields of the one before it, where nothing else may notice it.
+fn warn_of_lost_tildes(text: Str, edit problems: Problems) {
+  for at, line in text.lines() {
+    if line.bytes is ['A'..='Z', '|', ..] {
+      advice = "check whether a record has lost its ~"
+      problems.warn(at + 1, "this line begins with {line[..2]}, so {advice}")
+    }
+  }
 }
 
 // A price book can have thousands of records of one kind, so each kind gets a single warning.
