@@ -277,6 +277,40 @@ test "a record that has lost its ~ is still left out, with a warning" with scena
   })
 }
 
+test "a plate whose thickness rounds to zero weighs nothing, with a warning" with scenarios {
+  with_tool(() => {
+    result = bill_of([
+      `~C|R##||Job|`,
+      `~C|A|kg|Steel|2|`,
+      `~D|R|A\1\\|`,
+      `~M|R\A|1\||\Bars\10\\\\`,
+      `\Plate\7850\2\1\0.004\|`,
+    ])
+    expect result.exit_code == 0
+    expect result.stdout.lines() == [
+      "Bill of quantities for R: Job",
+      "",
+      "Summary",
+      "Code  Unit  Description  Quantity  Price  Amount",
+      "A     kg    Steel          10.000   2.00   20.00",
+      "            TOTAL                          20.00",
+    ]
+    expect result.stderr
+      == "job.bc3:5: warning: a row that measures A rounds 0.004 to zero, "
+        + "so check its units, and the decimals that ~K declares\n"
+  })
+}
+
+test "a row whose figures give way to an earlier 5*4 gets a warning" with scenarios {
+  with_tool(() => {
+    result = bill_of([`~C|R##|~C|A|||1|~D|R|A|`, `~M|R\A|||3\5*4\\\\\`, `\Side\2\3\\\|`])
+    expect result.exit_code == 0 and has_row(result, "TOTAL 40.00")
+    expect result.stderr
+      == "job.bc3:3: warning: a row that measures A inherits the formula on line 2, "
+        + "which uses none of its figures, so check that the formula is meant to carry on\n"
+  })
+}
+
 test "a file's text can't control the terminal" with scenarios {
   with_tool(() => {
     result =
