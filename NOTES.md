@@ -27,8 +27,6 @@ The spec leaves these to the owner.
 - **Should a file that may be cut short be questioned?** A cut just after a `|` looks like a whole
   record. An item that lost its lines then takes its stated price, with no message.
 - **Should a certification or an update get a warning?** Here it's billed as a whole budget with none.
-- **Should a dimension that rounds to zero get a warning?** At 2 decimals, a thickness of 0.004 makes
-  its row 0. That's only noticed if the file states a different quantity.
 
 ## Rules that must always hold
 1. My figures are exact. Nothing is lost but by rounding to the decimals that my file declares, and
@@ -55,7 +53,8 @@ The spec leaves these to the owner.
 - Codes are case-sensitive. A mask is compared with a concept's main code, even on a line that uses a
   synonym. A code that ends with `#` is a chapter, even if it has `%` or `&` in it.
 - A percentage that covers no line, and a line's price or quantity that rounds to zero, get a warning.
-  A measurement whose own rows or total round to zero doesn't.
+  So does each measured row in which a count or a dimension that isn't 0 rounds to 0. A row's result
+  or a sheet's total that rounds to zero doesn't.
 - A percentage whose quantity (factor × rate, as rounded) is 100% or more, of either sign, gets a
   warning at its line, since it may be an item such as `S&S`. It's still billed as a percentage.
 - A later `~C` updates the fields that it fills, and a later `~D`, `~M` or `~K` replaces the earlier
@@ -83,6 +82,7 @@ The spec leaves these to the owner.
 - `measure` shows the sheets of a chapter's own lines, and not those of its subchapters.
 - A measured quantity keeps at least the decimals of its sheet's total. In a row, an empty dimension
   is left out of the product, and a 0 makes it 0.
+- Each row with figures that inherits a formula with none of `a` to `d`, such as `5*4`, gets a warning.
 - A formula can't be worked out if it's malformed, uses an empty figure, divides by zero, nests over
   200 deep or has a power of over 4,096 bits. That's a warning if the sheet states a total, and
   otherwise an error. A sheet that `~N` has added to has no stated total.

@@ -2,10 +2,12 @@
 import graph { Graph }
 import ./breakdown { Breakdown, covers }
 import ./budget { Budget, Concept, Id, Line }
-import ./measurement { Sheet, Tally }
+import ./formula
+import ./measurement { Row, Sheet, Tally }
 import ./number { Number }
 import ./pricing
 import ./problems { Problems }
+import ./terms { Precision }
 
 pub fn check(budget: Budget, costs: [Breakdown], edit problems: Problems) {
   dependencies = dependencies_in(budget)
@@ -93,6 +95,7 @@ fn check_line(budget: Budget, costs: [Breakdown], id: Id, at: Size, edit problem
   parent = budget.concepts[id]
   line = parent.lines[at]
   rows = costs[id].rows
+  check_rows(line, budget.terms.precision, edit problems)
   part_id = line.concept else return  // The reader has reported it.
   part = budget.concepts[part_id]
   if budget.is_chapter_in_item(parent, line) {
@@ -154,6 +157,44 @@ fn check_measurement(line: Line, sheet: Sheet, tally: Tally, edit problems: Prob
       )
     }
   }
+}
+
+// Warns of each measured row whose result doesn't reflect its figures.
+fn check_rows(line: Line, precision: Precision, edit problems: Problems) {
+  sheet = line.measurement() else return
+  subject = "a row that measures {line.code}"
+
+  // The line of the formula in force, if that has no variables.
+  var constant_line: Int? = none
+  for row in sheet.rows {
+    if row.kind is :formula {
+      is_constant = not row.comment.is_empty() and not formula.has_variables(row.comment)
+      constant_line = if is_constant { row.source_line } else { none }
+    }
+
+    if not row.is_measure() { continue }
+
+    lost = lost_figures(row, precision)
+    if not lost.is_empty() {
+      advice = "check its units, and the decimals that ~K declares"
+      problems.warn(row.source_line, "{subject} rounds {lost.join(" and ")} to zero, so {advice}")
+    }
+
+    if row.kind is :plain and constant_line is some(origin) {
+      fault = "inherits the formula on line {origin}, which uses none of its figures"
+      advice = "check that the formula is meant to carry on"
+      problems.warn(row.source_line, "{subject} {fault}, so {advice}")
+    }
+  }
+}
+
+fn lost_figures(row: Row, precision: Precision) -> List<Text> {
+  var lost = List<Text>()
+  for at, rounded in row.rounded_figures(precision) {
+    if row.figures[at] is :given(stated) and is_lost(stated, rounded) { lost.push(stated.text()) }
+  }
+
+  lost
 }
 
 // A concept that no line uses needs no price, until a report asks for it.

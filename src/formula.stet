@@ -15,6 +15,7 @@ pub table Fault    | reason: Str {
 const max_power_bits = 4096
 
 const letters = ascii_set_where(byte => byte.is_letter())
+const non_letters = ascii_set_where(byte => not byte.is_letter())
 const number_bytes = ascii_set("0123456789.")
 
 // `variables` has the values of a, b, c and d.
@@ -24,6 +25,11 @@ pub fn evaluate(formula: Str, variables: [Number?], places: Size) -> Number fail
   if input.skip_to_token() is not none { fail Fault.malformed }
 
   Number.from_ratio(value.numerator, value.denominator, places) else panic("`inverse` refuses zero")
+}
+
+// Whether the formula names any of a, b, c and d, even if it can't be worked out.
+pub fn has_variables(formula: Str) -> Bool {
+  formula.lower_ascii().split_in(non_letters).any(name => name is "a" | "b" | "c" | "d")
 }
 
 // The denominator is never zero, but may be negative.
