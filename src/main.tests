@@ -311,6 +311,21 @@ test "a row whose figures give way to an earlier 5*4 gets a warning" with scenar
   })
 }
 
+test "a certification is billed as a budget, with a warning" with scenarios {
+  with_tool(() => {
+    result = bill_of([
+      `~V|Owner|FIEBDC-3/2016|By hand||ANSI|March|3|2|`,
+      `~C|R##||Job|`,
+      `~C|A|m2|Wall|5|`,
+      `~D|R|A\1\9\|`,
+    ])
+    expect result.exit_code == 0 and result.stdout.lines() == nine_walls
+    expect result.stderr
+      == "job.bc3:1: warning: this file is a certification, but is read as a whole budget, "
+        + "so check that it's the file you meant\n"
+  })
+}
+
 test "a file's text can't control the terminal" with scenarios {
   with_tool(() => {
     result =
