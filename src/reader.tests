@@ -264,3 +264,22 @@ test "only a line that begins with one capital letter and then | is taken for a 
   other = each("", "A", "AB|", "a|", "1|", "@|", "[|", "|", "||", `A\|`, "A B|", "~A|", "ñ|")
   expect lines_that_lost_tilde(start + other).is_empty()
 }
+
+test "a ~V is warned of just when its seventh field says a certification or an update" {
+  var fields: List<Text> = List.filled(9, "")
+  (number, value) = (each(1..=9), each("", "1", "2", "3", "4", "5", "34"))
+  fields[number - 1] = value
+  header = "~V|{fields.join("|")}|"
+  (text, line) = each(("{header}\n~C|A|", 1), ("~V|\n~C|A|||||0|3|\n{header}", 3))
+
+  var expected = List<Text>()
+  if number == 7 and value is "3" | "4" {
+    kind = if value == "3" { "a certification" } else { "an update" }
+    advice = "check that it's the file you meant"
+    expected.push(
+      "{line}: warning: this file is {kind}, but is read as a whole budget, so {advice}"
+    )
+  }
+
+  expect problems_reading(text) == expected
+}
