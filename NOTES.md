@@ -26,7 +26,6 @@ The spec leaves these to the owner.
   totals of chapters, and the item that it was meant for is shown without it.
 - **Should a file that may be cut short be questioned?** A cut just after a `|` looks like a whole
   record. An item that lost its lines then takes its stated price, with no message.
-- **Should a certification or an update get a warning?** Here it's billed as a whole budget with none.
 
 ## Rules that must always hold
 1. My figures are exact. Nothing is lost but by rounding to the decimals that my file declares, and

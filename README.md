@@ -54,7 +54,7 @@ Left out, with a warning:
   it says so if the file declares any of them.
 
 Dates, concept types, labels and currencies after the first are ignored. A certification or an update
-is read as if it were a whole budget.
+(3 or 4 in the seventh field of `~V`) is read as if it were a whole budget, with a warning.
 
 ## What's proved, and what's tested
 The proofs begin with the budget as it was read, and end with the figures that the reports are given.

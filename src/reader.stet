@@ -22,6 +22,7 @@ pub fn read(bytes: [u8], edit problems: Problems) -> Budget {
   warn_of_skipped(all, edit problems)
   var budget = Budget {}
   for record in all {
+    if record.letter == "V" { check_purpose(record, edit problems) }
     if record.letter == "K" { budget.terms = terms.read(record) }
     if record.letter == "C" { define(edit budget, record, edit problems) }
   }
@@ -85,6 +86,18 @@ pub fn check_whole(record: Record, count: Size, edit problems: Problems) -> Bool
   if not record.is_cut_within(count) { return true }
   problems.error(record.line, "the ~{record.letter} record breaks off without a closing |")
   false
+}
+
+// ~V | owner | version | program | heading | character set | comment | kind of information |
+fn check_purpose(record: Record, edit problems: Problems) {
+  kind = match record.field(7).text {
+    "3" => "a certification"
+    "4" => "an update"
+    else => return
+  }
+
+  advice = "check that it's the file you meant"
+  problems.warn(record.line, "this file is {kind}, but is read as a whole budget, so {advice}")
 }
 
 // ~C | code \ synonyms | unit | summary | prices |
