@@ -409,6 +409,32 @@ test "a sheet shows its subtotals, and a total that isn't its own" with scenario
   })
 }
 
+test "a formula takes rounded figures and outlasts a subtotal, and kind 0 is plain" with scenarios {
+  with_tool(() => {
+    lines = [
+      `~C|R##||Job|`,
+      `~C|A|m2|Wall|5|`,
+      `~D|R|A\1\\|`,
+      `~M|R\A|1\||0\Side\2\3\\\`,
+      `3\a*b/2\10\1.255\\\`,
+      `1\North\\\\\`,
+      `\Gable\3\2\\\|`,
+    ]
+    write_file("job.bc3", lines.join("\n") + "\n")
+    result = run_command("measure job.bc3 A")
+    expect result.exit_code == 0 and result.stderr == ""
+    expect result.stdout.lines() == [
+      "Measurement of A, line 1 of R",
+      "Comment         Count  Length  Width  Height  Partial  Total",
+      "Side             2.00    3.00                    6.00",
+      "Formula: a*b/2  10.00    1.26                    6.30",
+      "Subtotal North                                         12.30",
+      "Gable            3.00    2.00                    3.00",
+      "Total                                                  15.30",
+    ]
+  })
+}
+
 test "a chapter's sheets are all shown, with their comments and faults in place" with scenarios {
   with_tool(() => {
     input = `~C|R##|~C|A|||1|~C|B|||1|~C|C|||1|~D|R|A\\\B\\\C|`

@@ -48,6 +48,29 @@ test "a formula holds until the next one, and isn't multiplied by the count" {
     == ["23.750 cost 2,375.00"]  // 6 + 5 + 7 + 0.25 + 1.5 + 4
 }
 
+test "a formula uses each of its row's figures as rounded" {
+  (variable, outcome) = each(
+    ("a", "1,000.000 cost 100,000.00"),
+    ("b", "2,400.000 cost 240,000.00"),
+    ("c", "3,500.000 cost 350,000.00"),
+    ("d", "4,600.000 cost 460,000.00"),
+  )
+  row = "3\\1000*{variable}\\" + each("", `\\\\\\`) + `1.4\2.44\3.45\4.56|`
+  expect outcome_of(`~K|0\1|` + one_item + `~M|R\A|||` + row) == [outcome]
+}
+
+test "a formula carries on past a subtotal, a running total, a comment and the start of a ~N" {
+  between = each(`1\\\\\\`, `2\\\\\\`, `\Note\\\\\`, `|~N|R\A|||`)
+  expect outcome_of(one_item + `~M|R\A|||3\a+b\2\3\\\` + between + `\\4\5|`)
+    == ["14.000 cost 1,400.00"]
+}
+
+test "a row of kind 0 is a plain row, with or without a formula" {
+  kind = each("", "0")
+  expect outcome_of(one_item + "~M|R\\A|||{kind}\\\\2\\3\\\\\\3\\a+b\\\\\\\\\\{kind}\\\\4\\5|")
+    == ["15.000 cost 1,500.00"]
+}
+
 test "a formula that can't be worked out gives way to the stated total, and never to zero" {
   fault = "a formula for A can't be worked out, since a fractional power has no exact value"
   expect outcome_of(one_item + `~M|R\A||2.41|\\1\\\\3\a^0.5\2|`)
