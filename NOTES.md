@@ -38,6 +38,7 @@ The spec leaves these to the owner.
 6. I'm told about every kind of record that was skipped.
 7. No work takes indirect costs twice.
 8. A problem has the same line number, whichever line ends my file uses.
+9. A warning never changes a figure or the exit code.
 
 ## Other rules
 - An empty factor or yield is 1. A percentage with no rate is an error, and so is a concept that's

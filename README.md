@@ -76,6 +76,7 @@ Between those, this is proved for every budget on which the code returns:
   or depends on one that has no total. If none of that is true of it or of anything below it, it does
   get a total.
 - No work takes the indirect costs of `~K` twice, since no chapter is anywhere below a priced item.
+- Recording a warning doesn't change whether the file counts as having an error.
 
 The claims about measured lines take a sheet's total, and whether the sheet is used at all, from the
 program's own code, and assume that it returns. It isn't proved that the program never panics.

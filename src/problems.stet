@@ -14,6 +14,9 @@ pub fn Problems.error(edit self, line: Int, message: Str) {
 }
 
 pub fn Problems.warn(edit self, line: Int, message: Str) {
+  // The exit code depends on `has_errors`, which a warning mustn't change.
+  claim @has_errors() == (old self).has_errors()
+
   @found.push(Problem { severity: :warning, line, message })
 }
 
