@@ -1,31 +1,7 @@
 # Notes
 
 ## Open questions
-The published FIEBDC-3 text wasn't at hand, so the format is implemented from memory, and no file
-from another program has been tried. These readings can move a total, and should be checked first.
-
-- **Is a percentage's rate rounded like a yield?** At 3 decimals, 0.0275 would become 2.8%. Here the
-  declared decimals apply to the rate as a percent, so it stays 2.75%.
-- **Which prices take the indirect costs of `~K`?** Here, every item directly under a chapter, with
-  or without a decomposition, and nothing deeper.
-- **Does a measurement's formula carry on to later rows?** Here it does, until the next formula,
-  even into the rows of a `~N`, and even if it has no variables. So `5*4` makes each later row 20.
-- **Does the total of a `~N` cover its own rows, or the whole sheet?** Here neither it nor the `~M`'s
-  is checked against the rows. If the `~N` has only comments, its total is added to the sheet.
-- **Should the third field of `~D` be read?** It may say which lines each percentage covers. Here it's
-  skipped with a warning, and the masks decide.
-- **Is `~M|1\|` a measurement of `1`, or one that has lost its item's code?** Here the last `\` is
-  optional, so it sets the quantity of the whole of chapter 1.
-
-The spec leaves these to the owner.
-
-- **Should a fault in a `~C`'s codes withhold the bill's total?** One with no code, or that's cut inside
-  its code, is an error, but no figure becomes `?`. The same goes for a synonym that already names
-  another concept, which keeps the name.
-- **Should a stray decomposition or measurement withhold items' figures too?** Here it withholds the
-  totals of chapters, and the item that it was meant for is shown without it.
-- **Should a file that may be cut short be questioned?** A cut just after a `|` looks like a whole
-  record. An item that lost its lines then takes its stated price, with no message.
+There are none.
 
 ## Rules that must always hold
 1. My figures are exact. Nothing is lost but by rounding to the decimals that my file declares, and
@@ -43,6 +19,10 @@ The spec leaves these to the owner.
 ## Other rules
 - An empty factor or yield is 1. A percentage with no rate is an error, and so is a concept that's
   used but has neither a price nor lines. A price written as 0 is a price.
+- A percentage's rate is rounded as a percent. At 3 decimals, 0.0275 stays 2.75%, and isn't 2.8%.
+- The masks alone decide which lines a percentage covers, whatever the third field of `~D` says.
+- The indirect costs of `~K` go on each item directly under a chapter, with or without a
+  decomposition, and on nothing deeper.
 - An item that contains a chapter or the root is an error at each such line, even if nothing uses the
   item. It has no price, and nor has whatever depends on it. The chapter keeps its own total.
 - A chapter with no lines takes its stated price, with a warning unless that's 0.
@@ -59,11 +39,17 @@ The spec leaves these to the owner.
   warning at its line, since it may be an item such as `S&S`. It's still billed as a percentage.
 - A later `~C` updates the fields that it fills, and a later `~D`, `~M` or `~K` replaces the earlier
   one, each with a warning. A `~D` with no lines changes nothing.
+- A `~C` that has no code, or is cut inside its code, is an error, but makes no figure `?`. The same
+  goes for a synonym that already names another concept, which keeps the name.
 - A `~D` or `~Y` whose parent isn't defined is an error. Unless some line uses that code, it leaves
   every chapter unpriced.
+- A stray decomposition or measurement withholds totals as these rules say, and no more. The item that
+  it was meant for is shown without it.
 - Text after a record's last `|` is ignored. If it stands where a field that affects a price should
   be, the record counts as cut short, which is an error. The third field of a `~D` is such a field if
   its second is empty.
+- A record that's cut just after a `|` counts as whole. An item that lost its lines that way takes its
+  stated price, with no message.
 - A record that has lost its `~` is read as more fields of the one before it. Each line of the file
   whose first two characters are a capital from A to Z and `|` gets a warning, even if it's a sound
   part of a longer record. Surplus fields are otherwise ignored, with no message.
@@ -74,6 +60,8 @@ The spec leaves these to the owner.
 - A bill needs exactly one root (`##`), and warns of any chapter that it doesn't reach. The other
   commands need no root, so they work on price books.
 - A chapter or a part that's used twice is counted each time, and its table is printed once.
+- The last `\` of a measurement's codes is optional, so `~M|1\|` measures `1`, even if that's a whole
+  chapter.
 - A measurement's position is only used if its codes fit several lines. If they're in one parent, its
   last number chooses. Otherwise the whole position has to lead from the root to one of them.
 - A measurement that fits no single line is an error. It leaves unpriced the parents of the lines that
@@ -82,9 +70,13 @@ The spec leaves these to the owner.
 - `measure` shows the sheets of a chapter's own lines, and not those of its subchapters.
 - A measured quantity keeps at least the decimals of its sheet's total. In a row, an empty dimension
   is left out of the product, and a 0 makes it 0.
-- Each row with figures that inherits a formula with none of `a` to `d`, such as `5*4`, gets a warning.
+- A formula uses its row's figures as rounded. It carries on until the next formula, past subtotals
+  and into the rows of a `~N`, even if it has none of `a` to `d`. So `5*4` makes each later row with
+  figures 20, and each of those gets a warning. A row of kind `0` is a plain row.
+- Once `~N` has added to a sheet, the sheet has no stated total, and neither record's total is checked
+  against the rows. If the `~N` has only comments, its total is added to the sheet.
 - A formula can't be worked out if it's malformed, uses an empty figure, divides by zero, nests over
   200 deep or has a power of over 4,096 bits. That's a warning if the sheet states a total, and
-  otherwise an error. A sheet that `~N` has added to has no stated total.
+  otherwise an error.
 - Skipped records get one warning for each kind, with a count and the first one's line. The file's
   problems are printed even if the code that was asked for is unknown, and the exit code is then 2.

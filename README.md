@@ -37,12 +37,13 @@ lines of its decomposition whose codes begin with what's before that sign, inclu
 percentages. So `MO%AUX` covers `MOOF`, and `%AUX` covers everything above it.
 
 A decomposition prevails over a stated price, and measurements over a stated quantity, with a warning
-where they differ. The indirect costs of `~K` are added to each item of a chapter.
+where they differ. The indirect costs of `~K` are added to each item of a chapter. An item that contains
+a chapter, as when a chapter's code lacks its `#`, is an error.
 
 ## What it reads
 `~V` (for the character set: ANSI, 850 or 437, and UTF-8 is recognized), `~K`, `~C`, `~T`, `~D`, `~Y`,
-`~M` and `~N`. Formulas may use `+ - * / ^`, parentheses, `a` to `d` and `p`. The format is implemented
-from memory and hasn't been tried on other programs' files, so see the open questions in NOTES.md.
+`~M` and `~N`. Formulas may use `+ - * / ^`, parentheses, `a` to `d` and `p`. NOTES.md has the finer
+rules, and says which odd figures and lines get a warning.
 
 Left out, with a warning:
 - Every other record, such as parametric concepts (`~P`), changes of code (`~B`), specifications and
@@ -55,6 +56,13 @@ Left out, with a warning:
 
 Dates, concept types, labels and currencies after the first are ignored. A certification or an update
 (3 or 4 in the seventh field of `~V`) is read as if it were a whole budget, with a warning.
+
+## Limits
+- The format is implemented from memory. It hasn't been checked against the standard, or against other
+  programs' files.
+- A file that's cut just after a `|` looks whole, so it may give a wrong total with no message.
+- A closed pipe, as with `| head`, ends the program by its signal, SIGPIPE. A shell reports that as
+  141, and not 3.
 
 ## What's proved, and what's tested
 The proofs begin with the budget as it was read, and end with the figures that the reports are given.
@@ -85,7 +93,8 @@ Only tested:
 - Reading the file. That includes which field of `~K` sets each precision, finding codes and masks,
   noticing a record that's damaged or cut short, and matching a measurement to its line.
 - Which rows of a sheet count, each row's result, subtotals and formulas.
-- The messages, their lines and the exit code, including the warning for each kind of skipped record.
+- The messages, their lines and the exit code. That includes the warning for each kind of skipped
+  record, when each other warning is given, and that line ends make no difference.
 - That the reports print the figures that they're given, each in its right place.
 
 An independent model writes out the bill and every expansion, row by row, for generated budgets and for
