@@ -189,6 +189,10 @@ fn check_rows(line: Line, precision: Precision, edit problems: Problems) {
 }
 
 fn lost_figures(row: Row, precision: Precision) -> List<Text> {
+  // Rounding is slow, and most rows have no decimals to lose.
+  kept = min(precision.count, precision.dimension)
+  if not row.figures.any(figure => figure is :given(stated) and stated.places > kept) { return [] }
+
   var lost = List<Text>()
   for at, rounded in row.rounded_figures(precision) {
     if row.figures[at] is :given(stated) and is_lost(stated, rounded) { lost.push(stated.text()) }

@@ -128,6 +128,7 @@ table Cell | text: Str | is_lost_count: Bool | is_lost_dimension: Bool {
   thin     | "0.004"   | true                | true
   hole     | "-0.0049" | true                | true
   half     | "0.005"   | true                | false
+  part     | "0.4"     | true                | false
   whole    | "-0.5"    | false               | false
 }
 
