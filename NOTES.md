@@ -15,6 +15,11 @@ There are none.
 7. No work takes indirect costs twice.
 8. A problem has the same line number, whichever line ends my file uses.
 9. A warning never changes a figure or the exit code.
+10. The summary of my resources adds up to the very total that the bill gives, and each table's rows
+    to its own total.
+11. Every use of a resource counts exactly once. The summary's Rounding hides nothing else: where no
+    figure had to be rounded, it's 0.
+12. I never see a resource's quantity that a missing or circular reference could have left short.
 
 ## Other rules
 - An empty factor or yield is 1. A percentage with no rate is an error, and so is a concept that's
@@ -57,8 +62,8 @@ There are none.
 - The currency in the third field of `~K` may follow 12, 13 or 14 precisions, and the missing ones
   count as empty. It's the last subfield in those places that has a letter or a currency sign, and no
   digit. Any malformed count before it, such as `2.5` or `2x`, is a fault.
-- A bill needs exactly one root (`##`), and warns of any chapter that it doesn't reach. The other
-  commands need no root, so they work on price books.
+- A bill needs exactly one root (`##`), and warns of any chapter that it doesn't reach. So does
+  `resources` without a chapter. The other commands need no root, so they work on price books.
 - A chapter or a part that's used twice is counted each time, and its table is printed once.
 - The last `\` of a measurement's codes is optional, so `~M|1\|` measures `1`, even if that's a whole
   chapter.
@@ -80,3 +85,22 @@ There are none.
   otherwise an error.
 - Skipped records get one warning for each kind, with a count and the first one's line. The file's
   problems are printed even if the code that was asked for is unknown, and the exit code is then 2.
+- `resources` with a chapter's code covers one of that chapter, however often the job uses it. The
+  root's code counts as a chapter's. Any other code gets exit code 2, and no report.
+- A resource is any concept with no lines that's reached, other than a percentage. Whatever has lines is
+  broken down, whatever its type. If the chapter or the root that's covered has only a stated price,
+  it's its own one resource, with a quantity of 1.
+- Each resource has one row, under its main code, even if its quantity comes to 0. Rows are sorted by
+  the code points of their codes.
+- A resource's quantity is the sum, over every route down to it, of the product of the quantities that
+  `bill` and `expand` print. It's rounded once, to the most decimals of DRS, DRC and DS.
+- A resource's price is its price as an ingredient. If what's covered uses it only directly in chapters,
+  it's its price there, before indirect costs. Its amount is the printed quantity × the printed price,
+  rounded as in a chapter.
+- The sixth field of a `~C` is its type: exactly `1` is Labor, `2` Machinery, `3` Materials, and anything
+  else is Other. A type with no `|` after it is ignored with no message, since it affects no price.
+- The summary's Percentages are each percentage line's amount × the exact quantity that's needed of its
+  parent. Its Indirect costs are each item's × the exact quantity that's billed directly in chapters.
+  Each is added up exactly, and rounded once as an amount in a chapter. Rounding is what's left of the
+  total.
+- If the total is `?`, `resources` prints no tables, and its summary has only the TOTAL.
