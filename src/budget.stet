@@ -21,6 +21,21 @@ pub type Kind =
   | percentage(mask: Text)  // It covers the earlier lines whose codes begin with the mask.
   | cost                    // a work item, a material, labor or a machine
 
+// What a concept's type says it is. Resources are listed in this order.
+pub table Category | title: Str {
+  labor            | "Labor"
+  machinery        | "Machinery"
+  materials        | "Materials"
+  other            | "Other"
+}
+
+pub table category_of(stated_type: Str) -> Category {
+  "1"  => :labor
+  "2"  => :machinery
+  "3"  => :materials
+  else => :other
+}
+
 pub data Concept {
   code: Text,
   kind: Kind,
@@ -29,6 +44,7 @@ pub data Concept {
   summary: Text = "",
   description: Text = "",
   price: Figure = :absent,
+  category: Category = :other,
   lines: List<Line> = [],
   // Whether some of the decomposition couldn't be read, so that `lines` may be incomplete.
   is_damaged: Bool = false,

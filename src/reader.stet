@@ -1,5 +1,5 @@
 // Builds a Budget from a file's records, which may come in any order.
-import ./budget { Budget, Concept, Figure, Id, Line, kind_of, without_marks }
+import ./budget { Budget, Concept, Figure, Id, Line, category_of, kind_of, without_marks }
 import ./encoding
 import ./measurement_reader
 import ./problems { Problems, Unreadable }
@@ -100,7 +100,7 @@ fn check_purpose(record: Record, edit problems: Problems) {
   problems.warn(record.line, "this file is {kind}, but is read as a whole budget, so {advice}")
 }
 
-// ~C | code \ synonyms | unit | summary | prices |
+// ~C | code \ synonyms | unit | summary | prices | dates | type |
 fn define(edit budget: Budget, record: Record, edit problems: Problems) {
   is_whole = check_whole(record, 4, edit problems)
   codes = record.field(1).subfields().filter(code => not code.text.is_empty())
@@ -116,6 +116,7 @@ fn define(edit budget: Budget, record: Record, edit problems: Problems) {
   if code.ends_with("#") and concept.kind is not :root { concept.kind = kind_of(code) }
   update(edit concept.unit, record.field(2))
   update(edit concept.summary, record.field(3))
+  if not record.field(6).text.is_empty() { concept.category = category_of(record.field(6).text) }
   if not is_whole {
     concept.price = :invalid
   } else if record.field(4).subfields().first() is some(price) and not price.text.is_empty() {

@@ -1,4 +1,4 @@
-import ./budget { Kind }
+import ./budget { Category, Kind }
 import ./helpers { budget_of, concept_in, number, outcome_of, problems_reading, shown }
 import ./pricing
 
@@ -41,6 +41,26 @@ test "a later ~C can make a concept a chapter or the root, and the root stays th
     (`~C|A#\B#2|~C|B#2|`, Kind.chapter),
   )
   expect concept_in(budget_of(records), "A").kind == kind
+}
+
+test "a concept's type is in the sixth field, and a later ~C that fills it updates it" {
+  (records, category) = each(
+    (`~C|A|||5||1|`, Category.labor),
+    (`~C|A|||5|010127| 2 |`, Category.machinery),
+    (`~C|A|||5||3|1|`, Category.materials),
+    (`~C|A|||5|1|`, Category.other),
+    ("~C|A|||5||{each("", "0", "4", "13", "1.0", "x")}|", Category.other),
+    (`~C|A\B|||5||3|~C|B|||||1|`, Category.labor),
+    (`~C|A|||5||3|~C|A|||6|||`, Category.materials),
+    ("~C|A|||5||3|~C|A|||||{each("0", "NUL")}|", Category.other),
+  )
+  expect concept_in(budget_of(records), "A").category == category
+}
+
+test "a ~C that's cut in its type keeps its price, and has no type" {
+  text = `~C|R##|~D|R|A|~C|A|||5||1`
+  expect outcome_of(text) == ["1.000 cost 5.00"]
+  expect concept_in(budget_of(text), "A").category == :other
 }
 
 test "of several prices, the first is used" {
