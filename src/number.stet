@@ -131,6 +131,20 @@ pub fn Number.times(self, other: Number) -> Number {
   Number { units: @units.mul(other.units), places: @places + other.places }
 }
 
+// The same value, without the zeros that end its decimals.
+pub fn Number.trimmed(self) -> Number {
+  if @is_zero() { return Number.zero(0) }
+
+  ten = Integer.from_int(10)
+  var units = @units, places = @places
+  while places > 0 and units.div_rem_truncated(ten) is some(tenth) and tenth.remainder.is_zero() {
+    units = tenth.quotient
+    places -= 1
+  }
+
+  Number { units, places }
+}
+
 pub fn Number.hundredth(self) -> Number { Number { units: @units, places: @places + 2 } }
 
 pub fn Number.is_zero(self) -> Bool { @units.is_zero() }

@@ -27,6 +27,12 @@ test "sums and products are exact at any size" {
     == "-9,999,999,999,998,000,000,000.0001"
 }
 
+test "trimming drops the zeros that end the decimals, and no others" {
+  expect number("-10.0500").trimmed().text() == "-10.05"
+  expect number("100.000").trimmed().text() == "100"
+  expect number("0.000").trimmed().text() == "0"
+}
+
 test "what's written reads back the same" (units: Int, places: u8) {
   original = Number { units: Integer.from_int(units), places }
   expect Number.read(original.text().replace(",", "")) == original
