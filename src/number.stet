@@ -125,6 +125,10 @@ pub fn Number.plus(self, other: Number) -> Number {
   Number { units: left.add(right), places }
 }
 
+pub fn Number.minus(self, other: Number) -> Number {
+  @plus(Number { units: other.units.neg(), places: other.places })
+}
+
 pub fn Number.times(self, other: Number) -> Number {
   claim result.scaled() == @scaled() * other.scaled() and result.places == @places + other.places
 

@@ -23,6 +23,7 @@ test "a half is rounded away from zero" {
 
 test "sums and products are exact at any size" {
   expect number("0.1").plus(number("0.25")).text() == "0.35"
+  expect number("0.1").minus(number("0.25")).text() == "-0.15"
   expect number("99999999999.99").times(number("-99999999999.99")).text()
     == "-9,999,999,999,998,000,000,000.0001"
 }
