@@ -7,6 +7,7 @@ import ./budget { Id }
 import ./estimate { Estimate }
 import ./expansion
 import ./problems { Problems, Unreadable }
+import ./resources
 import ./takeoff
 
 // Prices a FIEBDC-3 (BC3) construction budget. A FILE of - is standard input.
@@ -14,6 +15,7 @@ type Command =
   | bill(file: cli.FileOrDash)                 // print the bill of quantities
   | expand(file: cli.FileOrDash, code: Text)   // show how a concept's price arose
   | measure(file: cli.FileOrDash, code: Text)  // show how an item's quantities arose
+  | resources(file: cli.FileOrDash)            // list the labor, machines and materials
 
 Command is cli.Cli
 
@@ -23,7 +25,7 @@ const lost_output: u8 = 3
 
 fn Command.input(self) -> cli.FileOrDash {
   match self {
-    :bill(file) | :expand(file, _) | :measure(file, _) => file
+    :bill(file) | :expand(file, _) | :measure(file, _) | :resources(file) => file
   }
 }
 
@@ -33,6 +35,7 @@ fn report_for(command: Command, bytes: [u8], edit problems: Problems) -> Text {
     :bill(_) => bill.text(estimate, edit problems)
     :expand(_, code) => expansion.text(estimate, find(estimate, code), edit problems)
     :measure(_, code) => takeoff.text(estimate.budget, find(estimate, code))
+    :resources(_) => resources.text(estimate, bill.whole_job(estimate, edit problems).0)
   }
 }
 
