@@ -2,6 +2,7 @@
 import cli
 import io
 import printf
+import ./audit
 import ./bill
 import ./budget { Id }
 import ./estimate { Estimate }
@@ -12,10 +13,10 @@ import ./takeoff
 
 // Prices a FIEBDC-3 (BC3) construction budget. A FILE of - is standard input.
 type Command =
-  | bill(file: cli.FileOrDash)                 // print the bill of quantities
-  | expand(file: cli.FileOrDash, code: Text)   // show how a concept's price arose
-  | measure(file: cli.FileOrDash, code: Text)  // show how an item's quantities arose
-  | resources(file: cli.FileOrDash)            // list the labor, machines and materials
+  | bill(file: cli.FileOrDash)                       // print the bill of quantities
+  | expand(file: cli.FileOrDash, code: Text)         // show how a concept's price arose
+  | measure(file: cli.FileOrDash, code: Text)        // show how an item's quantities arose
+  | resources(file: cli.FileOrDash, chapter: Text?)  // list the labor, machines and materials
 
 Command is cli.Cli
 
@@ -25,7 +26,7 @@ const lost_output: u8 = 3
 
 fn Command.input(self) -> cli.FileOrDash {
   match self {
-    :bill(file) | :expand(file, _) | :measure(file, _) | :resources(file) => file
+    :bill(file) | :expand(file, _) | :measure(file, _) | :resources(file, _) => file
   }
 }
 
@@ -35,14 +36,25 @@ fn report_for(command: Command, bytes: [u8], edit problems: Problems) -> Text {
     :bill(_) => bill.text(estimate, edit problems)
     :expand(_, code) => expansion.text(estimate, find(estimate, code), edit problems)
     :measure(_, code) => takeoff.text(estimate.budget, find(estimate, code))
-    :resources(_) => resources.text(estimate, bill.whole_job(estimate, edit problems).0)
+    :resources(_, none) => resources.text(estimate, bill.whole_job(estimate, edit problems).0)
+    :resources(_, some(code)) =>
+      resources.text(estimate, find_chapter(estimate, code, edit problems))
   }
 }
 
-data UnknownCode { code: Text }
+// `sought` is "concept" or "chapter".
+data UnknownCode { sought: Text, code: Text }
 
 fn find(estimate: Estimate, code: Str) -> Id {
-  estimate.budget.find(code) else fail UnknownCode { code }
+  estimate.budget.find(code) else fail UnknownCode { sought: "concept", code }
+}
+
+fn find_chapter(estimate: Estimate, code: Str, edit problems: Problems) -> Id {
+  id = find(estimate, code)
+  chapter = estimate.budget.concepts[id]
+  if not chapter.is_chapter() { fail UnknownCode { sought: "chapter", code } }
+  audit.require_price(chapter, edit problems)
+  id
 }
 
 fn print_problems(file: cli.FileOrDash, problems: Problems) {
@@ -65,7 +77,7 @@ fn main() -> u8 {
       UnknownCode(unknown) => {
         // A record that was skipped or damaged may be why the code is unknown.
         print_problems(file, problems)
-        return io.report(bad_request, "bc3: no concept has the code {unknown.code}")
+        return io.report(bad_request, "bc3: no {unknown.sought} has the code {unknown.code}")
       }
     }
 

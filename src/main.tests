@@ -60,6 +60,9 @@ test "every command warns of skipped records, even if it has nothing to print" w
       ("bill -", 0, ""),
       ("expand - A", 0, ""),
       ("measure - A", 0, ""),
+      ("resources -", 0, ""),
+      ("resources - R", 0, ""),
+      ("resources - NEW", 2, "bc3: no concept has the code NEW\n"),
       ("expand - NEW", 2, "bc3: no concept has the code NEW\n"),
       ("measure - NEW", 2, "bc3: no concept has the code NEW\n"),
     )
@@ -485,9 +488,9 @@ test "an expansion shows defaults and unknown figures, and goes on past them" wi
   })
 }
 
-fn resources_of(lines: [Str]) -> CommandResult {
+fn resources_of(lines: [Str], chapter: Str = "") -> CommandResult {
   write_file("job.bc3", lines.join("\n") + "\n")
-  run_command("resources job.bc3")
+  run_command("resources job.bc3 {chapter}".trim())
 }
 
 test "a job's resources are listed by type, with a summary of the money" with scenarios {
@@ -758,6 +761,100 @@ test "a resource's text can't control the terminal" with scenarios {
     input = "~C|R##||\x1b[2J|~C|\x1b[31m|\x1b[1m|\x1b[1m|1|~D|R|\x1b[31m|"
     result = run_command("resources -", input: input)
     expect has_row(result, "Other 1.00") and not result.stdout.has('\x1b')
+  })
+}
+
+test "a chapter's list covers one of it, however often the job uses it" with scenarios {
+  with_tool(() => {
+    result = resources_of(two_houses, each("H#", "H"))
+    expect result.exit_code == 0 and result.stderr == two_houses_warnings
+    expect result.stdout.lines() == [
+      "Resources for H: House",
+      "",
+      "Labor",
+      "Code  Unit  Description  Quantity  Price    Amount",
+      "MO    h     Mason          95.000  20.00  1,900.00",
+      "            Total                         1,900.00",
+      "",
+      "Materials",
+      "Code  Unit  Description  Quantity  Price    Amount",
+      "P     u     Block         900.000   2.00  1,800.00",
+      "            Total                         1,800.00",
+      "",
+      "Other",
+      "Code  Unit  Description  Quantity   Price  Amount",
+      "SKIP  u     Skip            0.000  100.00    0.00",
+      "            Total                            0.00",
+      "",
+      "Summary",
+      "Description       Amount",
+      "Labor           1,900.00",
+      "Machinery           0.00",
+      "Materials       1,800.00",
+      "Other               0.00",
+      "Percentages       265.36",
+      "Indirect costs    388.00",
+      "Rounding            0.00",
+      "TOTAL           4,353.36",
+    ]
+  })
+}
+
+test "a sound chapter of a faulty file gets its list" with scenarios {
+  with_tool(() => {
+    result = resources_of(faulty_roof, "1")
+    expect result.exit_code == 1 and result.stderr == missing_mortar
+    expect result.stdout.lines() == [
+      "Resources for 1: Walls",
+      "",
+      "Labor",
+      "Code  Unit  Description  Quantity  Price  Amount",
+      "MO    h     Mason           5.000  20.00  100.00",
+      "            Total                         100.00",
+      "",
+      "Summary",
+      "Description     Amount",
+      "Labor           100.00",
+      "Machinery         0.00",
+      "Materials         0.00",
+      "Other             0.00",
+      "Percentages       0.00",
+      "Indirect costs    0.00",
+      "Rounding          0.00",
+      "TOTAL           100.00",
+    ]
+  })
+}
+
+test "only a chapter's resources can be asked for" with scenarios {
+  with_tool(() => {
+    // A message quotes a code that isn't a plain word.
+    (code, quoted) =
+      each(("WALL", "WALL"), ("WALL#", `"WALL#"`), ("MASON", "MASON"), ("%W", `"%W"`))
+    expect resources_of(two_houses, code) == CommandResult {
+      exit_code: 2,
+      stderr: two_houses_warnings + "bc3: no chapter has the code {quoted}\n",
+    }
+  })
+}
+
+test "a chapter's list needs no root, and the root's code is a chapter's" with scenarios {
+  with_tool(() => {
+    (records, code) = each(("", "C"), ("~C|A##|~C|B##|", "C"), ("~C|A##|~C|B##|~D|B|C|", "B##"))
+    result = run_command("resources - {code}", input: "~C|C#|~C|P|||2|~D|C|P|" + records)
+    expect result.exit_code == 0 and result.stderr == ""
+    expect has_row(result, "P 1.000 2.00 2.00") and has_row(result, "TOTAL 2.00")
+  })
+}
+
+test "a chapter with no lines is its own resource, if it has a price" with scenarios {
+  with_tool(() => {
+    priced = resources_of(two_houses, "S")
+    expect has_row(priced, "S Site works 1.000 500.00 500.00") and has_row(priced, "Rounding 0.00")
+
+    unpriced = run_command("resources - S", input: "~C|S#|")
+    expect unpriced.exit_code == 1 and has_row(unpriced, "TOTAL ?")
+    expect unpriced.stderr == "-:1: error: S has neither a price nor a decomposition\n"
   })
 }
 
