@@ -4,6 +4,7 @@ import decimal
 import ./bill
 import ./expansion
 import ./helpers { rows_of, shown }
+import ./resources
 
 // A line normally uses a code further down this table than its parent, so that there's no cycle.
 table Code  | text: Str | mask: Str? {
@@ -21,6 +22,7 @@ table Code  | text: Str | mask: Str? {
 type Decimals = Int where 0 <= it <= 4
 type Stated = Int where -20_000 <= it <= 300_000  // in ten-thousandths
 type Parent = Int where 0 <= it <= 4
+type ConceptType = Int where 0 <= it <= 4
 
 // `sheet` has each row's count and length.
 data Use {
@@ -34,7 +36,13 @@ data Use {
 // The field of ~K that declares the precisions. Only the first has DP apart from DI.
 type Declared = first([Decimals; 8]) | third([Decimals; 14])
 
-data Job { declared: Declared, indirect: Stated, prices: [Stated; 6], lines: List<Use> }
+data Job {
+  declared: Declared,
+  indirect: Stated,
+  prices: [Stated; 6],
+  types: [ConceptType; 6],
+  lines: List<Use>,
+}
 
 // The decimals of each stage, by the standard's names.
 data Stages {
@@ -100,7 +108,7 @@ fn Job.file(self) -> Text {
 
   text.add("~C|MO%|~C|&|")
   for at, code in ["R##", "CH#", "A", "MO1", "XMO", "MO2"] {
-    text.add("~C|{code}|||{written(@prices[at])}|")
+    text.add("~C|{code}|||{written(@prices[at])}||{@types[at]}|")
   }
 
   for at, line in @lines {
@@ -338,19 +346,140 @@ fn Job.footing(self, code: Code) -> List<Text> {
   rows + ["Price in a chapter {@price_text(code, true)}"]
 }
 
-// Random lines seldom nest, so `spine` gives the yields of a chain down from the root. `wild` may
-// be a missing reference, close a cycle or put a chapter in an item. Twelve more lines keep the
-// model quick.
-test "prices and reports agree with the model" (generated: Job, spine: [Stated?; 5], wild: Use?) {
-  var lines = generated.lines.filter(line => line.parent < Int(line.child) < Int(Code.undefined))
-  lines.truncate(12)
+// A route down to a line, and the quantity that it needs of the line's parent. That's a product of
+// up to four quantities, so it's counted in 10^-24ths.
+data Route { parents: Integer, last: PricedLine }
+
+fn Job.routes(self, code: Code, needed: Integer) -> List<Route> {
+  @priced_lines(code, []).flat_map(last => {
+    var found: List<Route> = [Route { parents: needed, last }]
+    if last.line.child.mask is none {
+      below = divided(needed.mul(@quantity(last.line).0), 1_000_000)
+      found.append(@routes(last.line.child, below))
+    }
+
+    found
+  })
+}
+
+fn Route.is_in_chapter(self) -> Bool { Code.all[@last.line.parent].is_chapter() }
+
+// Adds up a figure × its parent's quantity over the routes, and rounds the sum once.
+fn sum_over(routes: [Route], places: Int, figure: fn(PricedLine) -> Integer) -> Integer {
+  var sum = Integer.from_int(0)
+  for route in routes { sum = sum.add(route.parents.mul(figure(route.last))) }
+
+  // Digits after the twelfth decimal can't decide which way a half goes.
+  product(divided(divided(sum, Int(10).pow(12)), Int(10).pow(12)), Integer.from_int(1), places)
+}
+
+// A resource's row and its amount.
+fn Job.resource(self, code: Code, uses: [Route]) -> (Text, Integer) {
+  Stages { drs, drc, ds, duo, des, dm, .. } = @stages()
+  places = max(drs, max(drc, ds))
+  quantity = if uses.is_empty() {
+    millionths(10_000)
+  } else {
+    sum_over(uses, places, last => @quantity(last.line).0.mul_int(1_000_000))
+  }
+
+  is_item = uses.all(route => route.is_in_chapter())
+  price_places = if code.is_chapter() { dm } else if is_item { duo } else { des }
+  price = round(millionths(@prices[Int(code)]), price_places)
+  amount = product(quantity, price, dm)
+  figures = "{modeled(quantity, places)} {modeled(price, price_places)} {modeled(amount, dm)}"
+  ("{code.text} {figures}", amount)
+}
+
+fn Job.resources(self, chapter: Code) -> List<Text> {
+  var rows: List<Text> = ["Resources for {chapter.text}"]
+  var left = @price(chapter, true, [])
+    else return rows + [
+      "Summary",
+      "Description Amount",
+      "TOTAL ?",
+      "NOT PRICED: each figure shown as ? depends on an error in the file.",
+    ]
+
+  dm = @stages().dm
+  routes = @routes(chapter, Integer.from_int(10).pow(24))
+  var summary = List<(Text, Integer)>()
+  for (title, types) in [("Labor", "1"), ("Machinery", "2"), ("Materials", "3"), ("Other", "04")] {
+    var listed = List<Text>(), sum = Integer.from_int(0)
+    for code in [Code.item, Code.chapter, Code.crew, Code.labor, Code.root, Code.mix] {
+      uses = routes.filter(route => route.last.line.child == code)
+      if not types.contains("{@types[Int(code)]}") or not @lines_of(code).is_empty() { continue }
+      if uses.is_empty() and code != chapter { continue }
+
+      (row, amount) = @resource(code, uses)
+      listed.push(row)
+      sum = sum.add(amount)
+    }
+
+    summary.push((title, sum))
+    if listed.is_empty() { continue }
+
+    rows.extend([title, "Code Unit Description Quantity Price Amount"])
+    rows.append(listed)
+    rows.push("Total {modeled(sum, dm)}")
+  }
+
+  summary.push(("Percentages", sum_over(routes, dm, last => percentage_in(last))))
+  billed = routes.filter(route => route.is_in_chapter())
+  summary.push(("Indirect costs", sum_over(billed, dm, last => @indirect_costs_in(last.line))))
+  rows.extend(["Summary", "Description Amount"])
+  for (title, amount) in summary {
+    rows.push("{title} {modeled(amount, dm)}")
+    left = left.sub(amount)
+  }
+
+  rows + ["Rounding {modeled(left, dm)}", "TOTAL {@price_text(chapter, true)}"]
+}
+
+// These two are in millionths of millionths, as `sum_over` needs.
+fn percentage_in(priced: PricedLine) -> Integer {
+  if priced.line.child.mask is none { return Integer.from_int(0) }
+  (priced.amount else panic("the chapter has a total")).mul_int(1_000_000)
+}
+
+fn Job.indirect_costs_in(self, line: Use) -> Integer {
+  if line.child.mask is not none or line.child.is_chapter() { return Integer.from_int(0) }
+  cost = @cost(line.child, []) else panic("the chapter has a total")
+  @indirect_costs(round(cost, @direct_places(line.child))).mul(@quantity(line).0)
+}
+
+// Keeps up to `count` lines that can't close a cycle. Random lines seldom nest, so `spine` gives
+// the yields of a chain down from the root.
+fn Job.nested(self, count: Size, spine: [Stated?]) -> Job {
+  var lines = @lines.filter(line => line.parent < Int(line.child) < Int(Code.undefined))
+  lines.truncate(count)
   for parent, link in spine {
     yield = link else continue
     lines.insert(0, Use { parent, child: Code.all[parent + 1], factor: none, yield, sheet: none })
   }
 
-  if wild is some(line) { lines.push(line) }
-  expect_as_modeled(Job { ..generated, lines })
+  Job { ..self, lines }
+}
+
+// `wild` may be a missing reference, close a cycle or put a chapter in an item. Twelve lines beside
+// the spine keep the model quick.
+test "prices and reports agree with the model" (generated: Job, spine: [Stated?; 5], wild: Use?) {
+  var job = generated.nested(12, spine)
+  if wild is some(line) { job.lines.push(line) }
+  expect_as_modeled(job)
+}
+
+// A price and its indirect costs have 10 decimals, the spine adds 20, and each other line up to 8.
+// So with eight lines, no figure needs more than 99.
+test "Rounding is 0 if no figure had to be rounded" (generated: Job, spine: [Stated?; 5]) {
+  job = generated.nested(8, spine)
+  exact_terms = "~K||{written(job.indirect)}|{`99\`.repeat(14)}|"
+  var problems = Problems()
+  estimate = Estimate.read(job.file() + exact_terms, edit problems)
+  for chapter in [Code.root, Code.chapter] {
+    id = estimate.budget.find(chapter.text) else panic("it's defined")
+    expect rows_of(resources.text(estimate, id)).has("Rounding 0." + "0".repeat(99))
+  }
 }
 
 fn plain_use(parent: Code, child: Code, yield: Stated) -> Use {
@@ -373,7 +502,13 @@ fn awkward_job(declared: Declared) -> Job {
     plain_use(:crew, :labor, 4_567),
     plain_use(:mix, :labor, 12_345),
   ]
-  Job { declared, indirect: 67_891, prices: [0, 0, 0, 0, 0, 184_449], lines }
+  Job {
+    declared,
+    indirect: 67_891,
+    prices: [0, 0, 0, 0, 0, 184_449],
+    types: [0, 0, 0, 1, 3, 1],
+    lines,
+  }
 }
 
 test "an amount, a sum and a price each keep their own decimals, whichever has more" {
@@ -398,7 +533,7 @@ test "the reports on an item that contains a chapter agree with the model" {
   expect_as_modeled(Job { ..awkward_job(:first([2; 8])), lines })
 }
 
-// Compares each concept's price, the whole bill and the whole of each expansion.
+// Compares each concept's price, the whole bill, and the whole of each expansion and resource list.
 fn expect_as_modeled(job: Job) {
   var problems = Problems()
   estimate = Estimate.read(job.file(), edit problems)
@@ -412,5 +547,8 @@ fn expect_as_modeled(job: Job) {
 
     var seen = List<Code>()
     expect rows_of(expansion.text(estimate, id, edit problems)) == job.expansion(code, edit seen)
+    if code.is_chapter() {
+      expect rows_of(resources.text(estimate, id)) == job.resources(code)
+    }
   }
 }
