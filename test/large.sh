@@ -6,6 +6,10 @@ expect_total() {
   grep -Eq "^ +TOTAL +$1\$" out || { echo "expected a total of $1, but got: $(tail -3 out)"; exit 1; }
 }
 
+expect_row() {
+  tr -s ' ' < out | grep -Fxq "$1" || { echo "expected '$1', but got: $(tail -20 out)"; exit 1; }
+}
+
 # 100 chapters of 500 measured items. Each is 6 units at 20.00 + 0.50 + 2% of the 20.00.
 awk 'BEGIN {
   print "~C|R##|~C|MO1|h|Labor|20|~C|P1|u|Brick|0.25|~C|MO%|"
@@ -25,6 +29,24 @@ expect_total '6,270,000.00'
 [ "$(grep -c '^Price of' out)" = 50000 ]
 "$PROGRAM" measure wide.bc3 C7 > out
 [ "$(grep -c '^Measurement of' out)" = 500 ]
+"$PROGRAM" resources wide.bc3 > out
+expect_row 'MO1 h Labor 300,000.000 20.00 6,000,000.00'
+expect_row 'P1 u Brick 600,000.000 0.25 150,000.00'
+expect_row 'Percentages 120,000.00'
+expect_row 'TOTAL 6,270,000.00'
+
+# 20,000 levels of two parts, which each use both parts of the next level.
+awk 'BEGIN {
+  print "~C|R##|~D|R|A0\\1\\3|~C|A20000|||20|~C|B20000|||20|"
+  for (i = 0; i < 20000; i++) {
+    parts = "A" i + 1 "\\1\\0.25\\B" i + 1 "\\1\\0.75|"
+    print "~C|A" i "|~C|B" i "|~D|A" i "|" parts "~D|B" i "|" parts
+  }
+}' > shared.bc3
+"$PROGRAM" resources shared.bc3 > out
+expect_row 'A20000 0.750 20.00 15.00'
+expect_row 'B20000 2.250 20.00 45.00'
+expect_row 'Rounding 0.00'
 
 # A chain of 100,000 prices, each a cent more than the next.
 awk 'BEGIN {
@@ -35,6 +57,8 @@ awk 'BEGIN {
 expect_total '1,000.00'
 "$PROGRAM" expand deep.bc3 P0 > out
 [ "$(grep -c '^Price of' out)" = 100000 ]
+"$PROGRAM" resources deep.bc3 > out
+expect_row 'CENT 100,000.000 0.01 1,000.00'
 
 # The same chain, closed into a cycle.
 echo '~D|P100000|P0|' >> deep.bc3
