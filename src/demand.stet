@@ -20,6 +20,9 @@ pub data Demand {
 // There can be too many routes to follow one by one. So parents come first, and each concept is
 // broken down just once, when all of its uses have been added up.
 pub fn of(estimate: Estimate, chapter: Id) -> Demand? {
+  require estimate.budget.concepts[chapter].is_chapter()
+  claim (result is none) == (estimate.costs[chapter].total is none)
+
   if estimate.costs[chapter].total is none { return none }
 
   var demand = Demand {}, pending = Map<Id, Need>()

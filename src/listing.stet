@@ -1,6 +1,6 @@
 // The figures in a list of resources: each table's rows, and the summary that accounts for the rest
 // of the money.
-import ./breakdown { Entry, Row }
+import ./breakdown { Entry, Row, is_product, is_sum_of }
 import ./budget { Category, Id }
 import ./demand { Need, known }
 import ./estimate { Estimate }
@@ -21,6 +21,22 @@ pub data Listing {
 
 // Returns none if the chapter has no total.
 pub fn of(estimate: Estimate, chapter: Id) -> Listing? {
+  require estimate.budget.concepts[chapter].is_chapter()
+  claim (result is none) == (estimate.costs[chapter].total is none)
+
+  // No quantity is given if there's a missing or circular reference anywhere below the chapter.
+  claim every group: List<Id> {
+    if pricing.is_unfounded(estimate.budget, group) and group.has(chapter) { result is none }
+  }
+
+  // The summary adds up to the total that the bill prints, and each table to its own.
+  claim if result is some(listed) {
+    estimate.price_of(chapter, in_chapter: true) is some(total)
+      and total.places == estimate.budget.terms.precision.chapter_amount
+      and listed.accounts_for(total)
+      and every each_section in listed.sections { each_section.adds_up(total.places) }
+  }
+
   needed = try demand.of(estimate, chapter)
   places = estimate.budget.terms.precision.chapter_amount
   sections = Category.all.map(category => section(estimate, needed.resources, category))
@@ -29,12 +45,23 @@ pub fn of(estimate: Estimate, chapter: Id) -> Listing? {
 
   total = known(estimate.price_of(chapter, in_chapter: true))
   var rounding = total.minus(percentages).minus(indirect_costs)
-  for each_section in sections { rounding = rounding.minus(each_section.total) }
+  for at, each_section in sections {
+    invariant rounding.places == places
+    invariant total.scaled()
+      == sections[..at].sum(done => done.total.scaled())
+        + percentages.scaled()
+        + indirect_costs.scaled()
+        + rounding.scaled()
+
+    rounding = rounding.minus(each_section.total)
+  }
 
   Listing { sections, percentages, indirect_costs, rounding }
 }
 
 fn section(estimate: Estimate, resources: [Need], category: Category) -> Section {
+  claim result.adds_up(estimate.budget.terms.precision.chapter_amount)
+
   budget = estimate.budget
   var needs = resources.filter(need => budget.concepts[need.id].category == category)
   needs.sort_by(need => budget.concepts[need.id].code[..])
@@ -60,4 +87,22 @@ fn entry_for(estimate: Estimate, need: Need) -> Entry {
 
 fn quantity_places(precision: Precision) -> Size {
   max(precision.yield, max(precision.chapter_quantity, precision.measured))
+}
+
+// The terms of the claims.
+
+pub spec fn Section.adds_up(self, places: Int) -> Bool {
+  is_sum_of(@total, @rows, "", places)
+    and every row in @rows { is_product(row.amount, row.quantity, row.price, places) }
+}
+
+pub spec fn Listing.accounts_for(self, total: Number) -> Bool {
+  @percentages.places == total.places
+    and @indirect_costs.places == total.places
+    and @rounding.places == total.places
+    and total.scaled()
+      == @sections.sum(each_section => each_section.total.scaled())
+        + @percentages.scaled()
+        + @indirect_costs.scaled()
+        + @rounding.scaled()
 }

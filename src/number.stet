@@ -126,6 +126,9 @@ pub fn Number.plus(self, other: Number) -> Number {
 }
 
 pub fn Number.minus(self, other: Number) -> Number {
+  claim result.places == max(@places, other.places)
+  claim if @places == other.places { result.scaled() == @scaled() - other.scaled() }
+
   @plus(Number { units: other.units.neg(), places: other.places })
 }
 
