@@ -1,7 +1,10 @@
 // What one of a chapter needs at every depth, before anything is rounded.
+part demand_lemmas
+
+import big { Integer }
 import ./budget { Id }
 import ./estimate { Estimate }
-import ./number { Number }
+import ./number { Number, more_places, product_at }
 import ./ordering
 import ./pricing
 
@@ -23,17 +26,71 @@ pub fn of(estimate: Estimate, chapter: Id) -> Demand? {
   require estimate.budget.concepts[chapter].is_chapter()
   claim (result is none) == (estimate.costs[chapter].total is none)
 
+  // The resources are concepts with no lines, and none is a percentage or is listed twice.
+  claim if result is some(demand) {
+    demand.resources.all_distinct(need => need.id) and every need in demand.resources {
+      pricing.takes_price(estimate.budget, need.id)
+        and estimate.budget.concepts[need.id].lines.is_empty()
+    }
+  }
+
+  // Every use counts exactly once. Give the resources any values, and work out the chapter's value
+  // from its lines with no rounding. The resources that are listed are worth just that much. So
+  // with 1 for one resource and 0 for the rest, its quantity is the sum over all its routes.
+  claim if result is some(demand) {
+    places = line_places(estimate) * estimate.costs.size
+    demand.resources.all(need => need.quantity.places <= places) and every values: List<Integer> {
+      if is_valuation(estimate, values) {
+        demand.resources.sum(need => worth(need, values, places))
+          == big.power(10, places) * value_of(values, chapter)
+      }
+    }
+  }
+
   if estimate.costs[chapter].total is none { return none }
 
   var demand = Demand {}, pending = Map<Id, Need>()
   add_use(edit pending, Need { id: chapter, quantity: Number.whole(1), is_ingredient: false })
-  for _, id in reverse ordering.parts_first(estimate.budget).founded {
+  order = ordering.parts_first(estimate.budget)
+  spec step = line_places(estimate)
+  spec places = step * estimate.costs.size
+  prove pricing.is_unfounded(estimate.budget, order.circular)
+  prove order.founded.size <= estimate.costs.size by {
+    pigeonhole_in_range(order.founded, id => id, 0, estimate.costs.size)
+  }
+
+  for at, id in reverse order.founded {
+    invariant every key, _ in pending { order.founded[..at].has(key) and is_priced(estimate, key) }
+    invariant fits(pending, step * (order.founded.size - at))
+    invariant demand.resources.all_distinct(need => need.id)
+    invariant every need in demand.resources {
+      not order.founded[..at].has(need.id)
+        and need.quantity.places <= places
+        and pricing.takes_price(estimate.budget, need.id)
+        and estimate.budget.concepts[need.id].lines.is_empty()
+    }
+
+    invariant every values: List<Integer> {
+      if is_valuation(estimate, values) {
+        demand.resources.sum(need => worth(need, values, places))
+            + pending_worth(pending, values, places)
+          == big.power(10, places) * value_of(values, chapter)
+      }
+    }
+
     need = pending.swap_remove(id) else continue
     if estimate.budget.concepts[id].lines.is_empty() {
       demand.resources.push(need)
     } else {
       // Without the trimming, even a yield of 1.000 would add three digits at each level.
       quantity = need.quantity.trimmed()
+      prove need.quantity.places + step <= places
+      prove quantity.units_at(places) == need.quantity.units_at(places) by {
+        more_places(quantity, need.quantity.places, places - need.quantity.places)
+      }
+
+      prove fits(pending, places)
+
       break_down(estimate, id, quantity, edit pending)
       add_surcharges(estimate, id, quantity, edit demand)
     }
@@ -43,15 +100,82 @@ pub fn of(estimate: Estimate, chapter: Id) -> Demand? {
 }
 
 fn break_down(estimate: Estimate, id: Id, quantity: Number, edit pending: Map<Id, Need>) {
-  parent = estimate.budget.concepts[id]
-  for at, line in parent.lines {
-    part = ordering.needed_part(estimate.budget, line) else continue
-    used = quantity.times(known(estimate.costs[id].rows[at].quantity))
-    add_use(edit pending, Need { id: part, quantity: used, is_ingredient: not parent.is_chapter() })
+  proved require id < estimate.costs.size and estimate.costs[id].total is not none
+  proved require not estimate.budget.concepts[id].lines.is_empty()
+  claim every key, _ in pending {
+    (old pending).has(key) or any line in estimate.budget.concepts[id].lines {
+      ordering.needed_part(estimate.budget, line) == key and is_priced(estimate, key)
+    }
   }
+
+  claim every places: Int {
+    if fits(old pending, places) and quantity.places + line_places(estimate) <= places {
+      fits(pending, places)
+    }
+  }
+
+  claim every places: Int, values: List<Integer> {
+    if fits(old pending, places)
+        and quantity.places + line_places(estimate) <= places
+        and is_valuation(estimate, values) {
+      pending_worth(pending, values, places)
+        == pending_worth(old pending, values, places)
+          + quantity.units_at(places) * value_of(values, id)
+    }
+  }
+
+  parent = estimate.budget.concepts[id]
+  spec step = line_places(estimate)
+  for at, line in parent.lines {
+    invariant every key, _ in pending {
+      (old pending).has(key) or any done in parent.lines {
+        ordering.needed_part(estimate.budget, done) == key and is_priced(estimate, key)
+      }
+    }
+
+    invariant every places: Int {
+      if fits(old pending, places) and quantity.places + step <= places { fits(pending, places) }
+    }
+
+    invariant every places: Int, values: List<Integer> {
+      if fits(old pending, places) and quantity.places + step <= places {
+        pending_worth(pending, values, places)
+          == pending_worth(old pending, values, places)
+            + scaled_lines(estimate, values, id, at, quantity, places)
+      }
+    }
+
+    proof percentage_is_worthless(estimate, id, at, quantity)
+    part = ordering.needed_part(estimate.budget, line) else continue
+    use = Need {
+      id: part,
+      quantity: quantity.times(known(estimate.costs[id].rows[at].quantity)),
+      is_ingredient: not parent.is_chapter(),
+    }
+
+    proof use_is_worth_its_line(estimate, id, at, quantity, use)
+    add_use(edit pending, use)
+  }
+
+  proof lines_are_worth_their_parent(estimate, id, quantity)
 }
 
 fn add_use(edit pending: Map<Id, Need>, take use: Need) {
+  claim every key: Id {
+    pending.has(key) == ((old pending).has(key) or key == use.id)
+  }
+
+  claim every places: Int {
+    if fits(old pending, places) and use.quantity.places <= places { fits(pending, places) }
+  }
+
+  claim every places: Int, values: List<Integer> {
+    if fits(old pending, places) and use.quantity.places <= places {
+      pending_worth(pending, values, places)
+        == pending_worth(old pending, values, places) + worth(use, values, places)
+    }
+  }
+
   if edit pending.get(use.id) is some(need) {
     need.quantity = need.quantity.plus(use.quantity)
     need.is_ingredient = need.is_ingredient or use.is_ingredient
@@ -79,3 +203,44 @@ fn add_surcharges(estimate: Estimate, id: Id, quantity: Number, edit demand: Dem
 }
 
 pub fn known(figure: Number?) -> Number { figure else panic("no figure below a total is unknown") }
+
+// The terms of the claims.
+
+// The most decimals that a line's quantity can have.
+pub spec fn line_places(estimate: Estimate) -> Int {
+  precision = estimate.budget.terms.precision
+  max(precision.yield, max(precision.chapter_quantity, precision.measured))
+}
+
+pub spec fn value_of(values: [Integer], id: Id) -> Int {
+  if id < values.size { values[id].value() } else { 0 }
+}
+
+// Whether each decomposition that has a total is worth exactly what its lines are, apart from its
+// percentages. What has no lines may have any value.
+pub spec fn is_valuation(estimate: Estimate, values: [Integer]) -> Bool {
+  every id, concept in estimate.budget.concepts {
+    if not concept.lines.is_empty() and estimate.costs[id].total is not none {
+      value_of(values, id) * big.power(10, line_places(estimate))
+        == lines_worth(estimate, values, id, concept.lines.size)
+    }
+  }
+}
+
+// What a concept's first `count` lines are worth.
+pub spec fn lines_worth(estimate: Estimate, values: [Integer], id: Id, count: Int) -> Int {
+  if count <= 0 { return 0 }
+  lines_worth(estimate, values, id, count - 1) + line_worth(estimate, values, id, count - 1)
+}
+
+pub spec fn line_worth(estimate: Estimate, values: [Integer], id: Id, at: Int) -> Int {
+  part = estimate.budget.concepts.get(id)?.lines.get(at)?.concept else return 0
+  quantity = estimate.costs.get(id)?.rows.get(at)?.quantity else return 0
+  if not pricing.takes_price(estimate.budget, part) { return 0 }
+  quantity.units_at(line_places(estimate)) * value_of(values, part)
+}
+
+// Figures have different decimals, so the claims count them all in 10^-`places`.
+pub spec fn worth(need: Need, values: [Integer], places: Int) -> Int {
+  need.quantity.units_at(places) * value_of(values, need.id)
+}

@@ -66,6 +66,37 @@ pub spec fn Exact.plus(self, other: Exact) -> Exact {
   Exact { units, places }
 }
 
+// The value as a count of 10^-`places`. That's exact if `places` is at least its own.
+pub spec fn Number.units_at(self, places: Int) -> Int {
+  opaque
+
+  @scaled() * big.power(10, places - @places)
+}
+
+pub proof fn more_places(number: Number, places: Int, more: Int) {
+  require number.places <= places, more >= 0
+  claim number.units_at(places + more) == number.units_at(places) * big.power(10, more)
+
+  big.exponents_add(10, places - number.places, more)
+}
+
+proof fn sum_at(left: Number, right: Number, sum: Number, places: Int) {
+  require sum.places == max(left.places, right.places), sum.places <= places
+  require sum.scaled() == left.units_at(sum.places) + right.units_at(sum.places)
+  claim sum.units_at(places) == left.units_at(places) + right.units_at(places)
+
+  more_places(left, sum.places, places - sum.places)
+  more_places(right, sum.places, places - sum.places)
+}
+
+pub proof fn product_at(left: Number, right: Number, product: Number, places: Int, more: Int) {
+  require product.exact() == left.exact().times(right.exact())
+  require left.places <= places, right.places <= more
+  claim product.units_at(places + more) == left.units_at(places) * right.units_at(more)
+
+  big.exponents_add(10, places - left.places, more - right.places)
+}
+
 spec fn nearest(numerator: Int, denominator: Int) -> Int {
   if denominator <= 0 { return 0 }
   magnitude = (2 * numerator.abs() + denominator) / (2 * denominator)
@@ -114,6 +145,13 @@ pub fn Number.plus(self, other: Number) -> Number {
       + other.scaled() * big.power(10, result.places - other.places)
   claim if @places == other.places { result.scaled() == @scaled() + other.scaled() }
   claim result.exact() == @exact().plus(other.exact())
+  claim every common: Int {
+    if common >= result.places {
+      result.units_at(common) == @units_at(common) + other.units_at(common)
+    }
+  } by {
+    sum_at(self, other, result, common)
+  }
 
   if @places == other.places {
     return Number { units: @units.add(other.units), places: @places }
@@ -140,11 +178,15 @@ pub fn Number.times(self, other: Number) -> Number {
 
 // The same value, without the zeros that end its decimals.
 pub fn Number.trimmed(self) -> Number {
+  claim result.places <= @places and result.units_at(@places) == @scaled()
+
   if @is_zero() { return Number.zero(0) }
 
   ten = Integer.from_int(10)
   var units = @units, places = @places
   while places > 0 and units.div_rem_truncated(ten) is some(tenth) and tenth.remainder.is_zero() {
+    invariant places <= @places and units.value() * big.power(10, @places - places) == @scaled()
+
     units = tenth.quotient
     places -= 1
   }
