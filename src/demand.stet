@@ -145,7 +145,6 @@ fn break_down(estimate: Estimate, id: Id, quantity: Number, edit pending: Map<Id
       }
     }
 
-    proof percentage_is_worthless(estimate, id, at, quantity)
     part = ordering.needed_part(estimate.budget, line) else continue
     use = Need {
       id: part,

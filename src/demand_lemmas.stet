@@ -28,16 +28,6 @@ spec fn scaled_lines(
   quantity.units_at(places - line_places(estimate)) * lines_worth(estimate, values, id, count)
 }
 
-proof fn percentage_is_worthless(estimate: Estimate, id: Id, at: Size, quantity: Number) {
-  require id < estimate.costs.size, at < estimate.budget.concepts[id].lines.size
-  claim every places: Int, values: List<Integer> {
-    if ordering.needed_part(estimate.budget, estimate.budget.concepts[id].lines[at]) is none {
-      scaled_lines(estimate, values, id, at + 1, quantity, places)
-        == scaled_lines(estimate, values, id, at, quantity, places)
-    }
-  }
-}
-
 proof fn use_is_worth_its_line(estimate: Estimate, id: Id, at: Size, quantity: Number, use: Need) {
   require id < estimate.costs.size, at < estimate.budget.concepts[id].lines.size
   require ordering.needed_part(estimate.budget, estimate.budget.concepts[id].lines[at]) == use.id
@@ -53,8 +43,6 @@ proof fn use_is_worth_its_line(estimate: Estimate, id: Id, at: Size, quantity: N
     step = line_places(estimate)
     if quantity.places + step <= places and estimate.costs[id].rows[at].quantity is some(per_unit) {
       product_at(quantity, per_unit, use.quantity, places - step, step)
-      prove line_worth(estimate, values, id, at)
-        == per_unit.units_at(step) * value_of(values, use.id)
       prove worth(use, values, places)
         == quantity.units_at(places - step) * line_worth(estimate, values, id, at)
     }
@@ -73,8 +61,6 @@ proof fn lines_are_worth_their_parent(estimate: Estimate, id: Id, quantity: Numb
     step = line_places(estimate)
     if quantity.places + step <= places and is_valuation(estimate, values) {
       more_places(quantity, places - step, step)
-      prove lines_worth(estimate, values, id, estimate.budget.concepts[id].lines.size)
-        == value_of(values, id) * big.power(10, step)
     }
   }
 }

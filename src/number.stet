@@ -76,8 +76,6 @@ pub spec fn Number.units_at(self, places: Int) -> Int {
 pub proof fn more_places(number: Number, places: Int, more: Int) {
   require number.places <= places, more >= 0
   claim number.units_at(places + more) == number.units_at(places) * big.power(10, more)
-
-  big.exponents_add(10, places - number.places, more)
 }
 
 proof fn sum_at(left: Number, right: Number, sum: Number, places: Int) {
