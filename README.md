@@ -6,6 +6,8 @@ decimals. Build it with `stet build`, which writes tmp/main, and try the example
     tmp/main bill examples/garage.bc3            # each chapter's items, and the total
     tmp/main expand examples/garage.bc3 MURO     # how a price arose, down to its simple parts
     tmp/main measure examples/garage.bc3 MURO    # the measurements behind a quantity
+    tmp/main resources examples/garage.bc3       # the labor, machines and materials of the job
+    tmp/main resources examples/garage.bc3 02    # the same, for one of a chapter
 
 A file named `-` is standard input. Problems go to standard error, as in
 `job.bc3:21: error: missing reference: AMORT uses "PCEM", which isn't defined`. A figure that depends
@@ -14,7 +16,8 @@ a measurement belongs, the totals of chapters become `?`, but their items' figur
 it. Some errors in a `~C`'s codes leave no `?`, so check the exit code before you rely on a figure.
 
 The exit code is 0 if there were only warnings, 1 if the file has an error anywhere, 2 for a wrong
-command, an unknown code or a file that can't be opened, and 3 if output was lost.
+command, an unknown code, a code that should be a chapter's and isn't, or a file that can't be opened,
+and 3 if output was lost.
 
 ## How it prices
 Each stage is rounded to the decimals that the `~K` record declares, with halves away from zero. The
@@ -40,6 +43,14 @@ A decomposition prevails over a stated price, and measurements over a stated qua
 where they differ. The indirect costs of `~K` are added to each item of a chapter. An item that contains
 a chapter, as when a chapter's code lacks its `#`, is an error.
 
+## Resources
+`resources` breaks the job down to the concepts that have no lines, and adds up the quantity of each.
+The type in a `~C` chooses its table: 1 is Labor, 2 Machinery, 3 Materials, and the rest are Other.
+
+A summary then adds percentages and indirect costs, to reach the bill's total. Its Rounding is what's
+left, since the bill rounds at each stage and the list rounds each quantity just once. If the total is
+`?`, any quantity might be too low, so none is printed. NOTES.md has the finer rules.
+
 ## What it reads
 `~V` (for the character set: ANSI, 850 or 437, and UTF-8 is recognized), `~K`, `~C`, `~T`, `~D`, `~Y`,
 `~M` and `~N`. Formulas may use `+ - * / ^`, parentheses, `a` to `d` and `p`. NOTES.md has the finer
@@ -54,7 +65,7 @@ Left out, with a warning:
 - Overheads, profit, discount and VAT. The bill's total is the cost of execution, and a line under
   it says so if the file declares any of them.
 
-Dates, concept types, labels and currencies after the first are ignored. A certification or an update
+Dates, labels and currencies after the first are ignored. A certification or an update
 (3 or 4 in the seventh field of `~V`) is read as if it were a whole budget, with a warning.
 
 ## Limits
@@ -63,6 +74,9 @@ Dates, concept types, labels and currencies after the first are ignored. A certi
 - A file that's cut just after a `|` looks whole, so it may give a wrong total with no message.
 - A closed pipe, as with `| head`, ends the program by its signal, SIGPIPE. A shell reports that as
   141, and not 3.
+- `resources` takes about as long as `bill`, unless fractions multiply through thousands of levels, so
+  that an exact quantity has thousands of digits. With 0.999 at each level, 10,000 levels take under a
+  second, and 100,000 take about 8 s.
 
 ## What's proved, and what's tested
 The proofs begin with the budget as it was read, and end with the figures that the reports are given.
@@ -85,6 +99,13 @@ Between those, this is proved for every budget on which the code returns:
   get a total.
 - No work takes the indirect costs of `~K` twice, since no chapter is anywhere below a priced item.
 - Recording a warning doesn't change whether the file counts as having an error.
+- A job or a chapter gets a list of resources just when it has a total, and so never if there's a
+  missing or circular reference below it.
+- Every use of a resource counts exactly once. Before it's rounded, a resource's quantity is exactly the
+  sum, over all its routes, of the product of their rows' quantities.
+- In that list, each amount is its quantity × its price, rounded once, and each table's rows add up to
+  its total. The summary adds up to the bill's total, or the chapter's. That's because Rounding is
+  what's left, so it doesn't show that the other lines are right.
 
 The claims about measured lines take a sheet's total, and whether the sheet is used at all, from the
 program's own code, and assume that it returns. It isn't proved that the program never panics.
@@ -95,8 +116,11 @@ Only tested:
 - Which rows of a sheet count, each row's result, subtotals and formulas.
 - The messages, their lines and the exit code. That includes the warning for each kind of skipped
   record, when each other warning is given, and that line ends make no difference.
+- The step from a resource's exact quantity to its row: its rounding, its price, its table and its
+  place there, and that one which comes to 0 is still listed. So are the summary's Percentages and
+  Indirect costs, and that Rounding is 0 where no figure had to be rounded.
 - That the reports print the figures that they're given, each in its right place.
 
-An independent model writes out the bill and every expansion, row by row, for generated budgets and for
-a fixed one at many mixes of precision. A script runs 50,000 items and 100,000 levels of nesting, each
-in about a second.
+An independent model writes out the bill, every expansion and every list of resources, row by row, for
+generated budgets and for a fixed one at many mixes of precision. A script runs 50,000 items, 100,000
+levels of nesting and 20,000 levels of shared parts, each in about a second.
