@@ -75,8 +75,8 @@ Dates, labels and currencies after the first are ignored. A certification or an 
 - A closed pipe, as with `| head`, ends the program by its signal, SIGPIPE. A shell reports that as
   141, and not 3.
 - `resources` takes about as long as `bill`, unless fractions multiply through thousands of levels, so
-  that an exact quantity has thousands of digits. With 0.999 at each level, 10,000 levels take under a
-  second, and 100,000 take about 8 s.
+  that an exact quantity has thousands of digits. With 0.999 at each level, 10,000 levels take up to a
+  second, and 100,000 take 8 s or more.
 
 ## What's proved, and what's tested
 The proofs begin with the budget as it was read, and end with the figures that the reports are given.

@@ -7,11 +7,11 @@
 ~C|MURO|m2|Muro de ladrillo de medio pie|
 ~C|PUERTA|u|Puerta basculante|640|
 ~C|AMORT|m3|Mortero de cemento|
-~C|MOOF|h|Oficial|21.45|
-~C|MOPE|h|Ayudante|18.90|
-~C|PLAD|u|Ladrillo perforado|0.19|
-~C|PCEM|t|Cemento|112.35|
-~C|PARE|m3|Arena|17.39|
+~C|MOOF|h|Oficial|21.45||1|
+~C|MOPE|h|Ayudante|18.90||1|
+~C|PLAD|u|Ladrillo perforado|0.19||3|
+~C|PCEM|t|Cemento|112.35||3|
+~C|PARE|m3|Arena|17.39||3|
 ~C|MO%AUX|%|Medios auxiliares|
 ~T|MURO|Muro de ladrillo perforado, recibido con mortero de cemento, descontando huecos.|
 ~D|GARAJE##|01\1\1\02\1\1\|
