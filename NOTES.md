@@ -1,7 +1,9 @@
 # Notes
 
 ## Open questions
-There are none.
+- Should a quote price an item whose own lines have a missing or circular reference? It does now. The
+  quote takes the place of those lines, so no figure depends on the fault, and rule 4 is taken to allow
+  it. The fault is still reported at its line, and the exit code is still 1.
 
 ## Rules that must always hold
 1. My figures are exact. Nothing is lost but by rounding to the decimals that my file declares, and
@@ -20,16 +22,19 @@ There are none.
 11. Every use of a resource counts exactly once. The summary's Rounding hides nothing else: where no
     figure had to be rounded, it's 0.
 12. I never see a resource's quantity that a missing or circular reference could have left short.
+13. A quote changes no figure of the bill that doesn't depend on the quoted concept.
+14. A report that was made with quotes always lists them.
 
 ## Other rules
 - An empty factor or yield is 1. A percentage with no rate is an error, and so is a concept that's
-  used but has neither a price nor lines. A price written as 0 is a price.
+  used but has no price, quote or lines. A price written as 0 is a price.
 - A percentage's rate is rounded as a percent. At 3 decimals, 0.0275 stays 2.75%, and isn't 2.8%.
 - The masks alone decide which lines a percentage covers, whatever the third field of `~D` says.
 - The indirect costs of `~K` go on each item directly under a chapter, with or without a
   decomposition, and on nothing deeper.
 - An item that contains a chapter or the root is an error at each such line, even if nothing uses the
-  item. It has no price, and nor has whatever depends on it. The chapter keeps its own total.
+  item. Unless it's quoted, it has no price, and nor has whatever depends on it. The chapter keeps its
+  own total.
 - A chapter with no lines takes its stated price, with a warning unless that's 0.
 - A stated price of 0 isn't compared with its decomposition. Any other may agree with or without
   indirect costs.
@@ -88,8 +93,8 @@ There are none.
 - `resources` with a chapter's code covers one of that chapter, however often the job uses it. The
   root's code counts as a chapter's. Any other code gets exit code 2, and no report.
 - A resource is any concept with no lines that's reached, other than a percentage. Whatever has lines is
-  broken down, whatever its type. If the chapter or the root that's covered has only a stated price,
-  it's its own one resource, with a quantity of 1.
+  broken down, whatever its type, unless it's quoted. If the chapter or the root that's covered has only
+  a stated price, it's its own one resource, with a quantity of 1.
 - Each resource has one row, under its main code, even if its quantity comes to 0. Rows are sorted by
   the code points of their codes.
 - A resource's quantity is the sum, over every route down to it, of the product of the quantities that
@@ -104,3 +109,13 @@ There are none.
   Each is added up exactly, and rounded once as an amount in a chapter. Rounding is what's left of the
   total.
 - If the total is `?`, `resources` prints no tables, and its summary has only the TOTAL.
+- A quoted concept counts as having a stated price and no lines. So `expand` shows the quote as its
+  "Stated price", and `resources` lists it under its own type, and leaves out what its lines needed.
+- A quote hides no fault in the file, other than the quoted concept's empty price. The lines or the
+  malformed price that it replaces still get their errors and warnings, but make no figure `?`.
+- A part of a quoted item is still an ingredient when it's expanded.
+- With any quote, no stated price is compared with its lines. The warning that a price rounds to zero
+  goes by the quote, and not by the price that it replaces.
+- A quote may have no blanks around its code or its price. Only the first bad quote is named. A malformed
+  one is refused before the file is read, and one with a wrong code after the file's problems.
+- A quote's line at the end of a report is never wrapped.
