@@ -9,19 +9,29 @@ import ./pricing
 import ./problems { Problems }
 import ./terms { Precision }
 
-pub fn check(budget: Budget, costs: [Breakdown], edit problems: Problems) {
+// A quote doesn't mend the file, so the lines that it replaces are checked too.
+pub fn check(
+  budget: Budget,
+  costs: [Breakdown],
+  edit problems: Problems,
+  has_quotes: Bool = false,
+) {
   dependencies = dependencies_in(budget)
   report_cycles(budget, dependencies, edit problems)
   for id, concept in budget.concepts {
-    check_stated_price(budget, concept, costs[id], edit problems)
-    for at in 0..concept.lines.size { check_line(budget, costs, id, at, edit problems) }
+    check_stated_price(budget, concept, costs[id], has_quotes, edit problems)
+    check_lines(budget, costs, concept, costs[id], edit problems)
+    if not concept.replaced_lines.is_empty() {
+      unquoted = Concept { ..concept, lines: concept.replaced_lines, replaced_lines: [] }
+      check_lines(budget, costs, unquoted, pricing.cost_of(budget, unquoted, costs), edit problems)
+    }
   }
 }
 
 // A graph with an edge from each concept to each of its parts.
 fn dependencies_in(budget: Budget) -> Graph {
   Graph.of(budget.concepts, (edges, concept) => {
-    for line in concept.lines {
+    for line in concept.lines_in_file() {
       if line.concept is some(part) { edges.add(part) }
     }
   })
@@ -35,7 +45,7 @@ fn report_cycles(budget: Budget, dependencies: Graph, edit problems: Problems) {
   var traced = Set<Int>()
   for id, concept in budget.concepts {
     tangle = tangles[id] else continue
-    for line in concept.lines {
+    for line in concept.lines_in_file() {
       part = line.concept else continue
       if tangles[part] != tangle { continue }
 
@@ -58,7 +68,13 @@ fn path_text(budget: Budget, dependencies: Graph, from: Id, to: Id) -> Text {
 }
 
 // The standard has a decomposition prevail, and the stated price is there to check it by.
-fn check_stated_price(budget: Budget, concept: Concept, cost: Breakdown, edit problems: Problems) {
+fn check_stated_price(
+  budget: Budget,
+  concept: Concept,
+  cost: Breakdown,
+  has_quotes: Bool,
+  edit problems: Problems,
+) {
   :given(stated) = concept.price else return
   total = cost.total else return
   if stated.is_zero() { return }  // Some programs write 0 for any price that they don't work out.
@@ -73,6 +89,8 @@ fn check_stated_price(budget: Budget, concept: Concept, cost: Breakdown, edit pr
 
     return
   }
+
+  if has_quotes { return }  // They put the file's stated prices out of date.
 
   // Programs differ on whether a stated price includes indirect costs.
   as_part = pricing.unit_price(concept, total, false, budget.terms)
@@ -91,10 +109,26 @@ fn check_stated_price(budget: Budget, concept: Concept, cost: Breakdown, edit pr
 
 fn agrees(stated: Number, computed: Number) -> Bool { stated.rounded(computed.places) == computed }
 
-fn check_line(budget: Budget, costs: [Breakdown], id: Id, at: Size, edit problems: Problems) {
-  parent = budget.concepts[id]
+fn check_lines(
+  budget: Budget,
+  costs: [Breakdown],
+  parent: Concept,
+  cost: Breakdown,
+  edit problems: Problems,
+) {
+  for at in 0..parent.lines.size { check_line(budget, costs, parent, cost, at, edit problems) }
+}
+
+fn check_line(
+  budget: Budget,
+  costs: [Breakdown],
+  parent: Concept,
+  cost: Breakdown,
+  at: Size,
+  edit problems: Problems,
+) {
   line = parent.lines[at]
-  rows = costs[id].rows
+  rows = cost.rows
   check_rows(line, budget.terms.precision, edit problems)
   part_id = line.concept else return  // The reader has reported it.
   part = budget.concepts[part_id]

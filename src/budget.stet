@@ -48,6 +48,12 @@ pub data Concept {
   lines: List<Line> = [],
   // Whether some of the decomposition couldn't be read, so that `lines` may be incomplete.
   is_damaged: Bool = false,
+  // The file's lines, if a quote has taken their place. They're checked, but add to no price.
+  replaced_lines: List<Line> = [],
+}
+
+pub fn Concept.lines_in_file(self) -> [Line] {
+  if @lines.is_empty() { @replaced_lines } else { @lines }
 }
 
 // A line of a decomposition.

@@ -6,6 +6,7 @@ import ./budget { Budget, Concept, Id }
 import ./number { Number, exact }
 import ./pricing
 import ./problems { Problems }
+import ./quoting { Quote }
 import ./reader
 
 pub type Estimate { pub readonly budget: Budget, pub readonly costs: List<Breakdown> }
@@ -37,10 +38,12 @@ pub type Estimate { pub readonly budget: Budget, pub readonly costs: List<Breakd
     }
   }
 
-pub fn Estimate.read(bytes: [u8], edit problems: Problems) -> Estimate {
-  budget = reader.read(bytes, edit problems)
+pub fn Estimate.read(bytes: [u8], edit problems: Problems, quotes: [Quote] = []) -> Estimate {
+  var budget = reader.read(bytes, edit problems)
+  refused = quoting.apply(edit budget, quotes)
   costs = pricing.price_all(budget)
-  audit.check(budget, costs, edit problems)
+  audit.check(budget, costs, edit problems, has_quotes: not quotes.is_empty())
+  if refused.first() is some(bad) { fail bad }
   Estimate { budget, costs }
 }
 

@@ -32,7 +32,7 @@ data Roles { is_item: Bool = false, is_ingredient: Bool = false }
 fn roles_in(budget: Budget) -> List<Roles> {
   var roles = List.filled(budget.concepts.size, Roles {})
   for parent in budget.concepts {
-    for line in parent.lines {
+    for line in parent.lines_in_file() {
       id = line.concept else continue
       if parent.is_chapter() { roles[id].is_item = true } else { roles[id].is_ingredient = true }
     }

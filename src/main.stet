@@ -8,17 +8,24 @@ import ./budget { Id }
 import ./estimate { Estimate }
 import ./expansion
 import ./problems { Problems, Unreadable }
+import ./quoting { BadQuote, Quote }
 import ./resources
 import ./takeoff
 
 // Prices a FIEBDC-3 (BC3) construction budget. A FILE of - is standard input.
 type Command =
-  | bill(file: cli.FileOrDash)                       // print the bill of quantities
-  | expand(file: cli.FileOrDash, code: Text)         // show how a concept's price arose
-  | measure(file: cli.FileOrDash, code: Text)        // show how an item's quantities arose
-  | resources(file: cli.FileOrDash, chapter: Text?)  // list the labor, machines and materials
+  | bill(file: cli.FileOrDash, Prices)                // print the bill of quantities
+  | expand(file: cli.FileOrDash, code: Text, Prices)  // show how a concept's price arose
+  | measure(file: cli.FileOrDash, code: Text)         // show how an item's quantities arose
+  // list the labor, machines and materials
+  | resources(file: cli.FileOrDash, chapter: Text?, Prices)
+
+data Prices {
+  quotes: List<cli.AnyText>,  // use PRICE in place of what the file makes CODE cost
+}
 
 Command is cli.Cli
+Prices is cli.Cli { quotes as "--price CODE=PRICE" }
 
 const faulty_budget: u8 = 1
 const bad_request: u8 = 2
@@ -26,18 +33,30 @@ const lost_output: u8 = 3
 
 fn Command.input(self) -> cli.FileOrDash {
   match self {
-    :bill(file) | :expand(file, _) | :measure(file, _) | :resources(file, _) => file
+    :bill(file, _) | :expand(file, _, _) | :measure(file, _) | :resources(file, _, _) => file
   }
 }
 
-fn report_for(command: Command, bytes: [u8], edit problems: Problems) -> Text {
-  estimate = Estimate.read(bytes, edit problems)
+fn Command.quotes(self) -> List<Quote> {
+  match self {
+    :bill(_, prices) | :expand(_, _, prices) | :resources(_, _, prices) =>
+      prices.quotes.map(quote => Quote.read(quote.text()))
+    :measure(_, _) => []
+  }
+}
+
+fn report_for(command: Command, quotes: [Quote], bytes: [u8], edit problems: Problems) -> Text {
+  estimate = Estimate.read(bytes, edit problems, quotes)
+  body_for(command, estimate, edit problems) + quoting.footer(estimate.budget, quotes)
+}
+
+fn body_for(command: Command, estimate: Estimate, edit problems: Problems) -> Text {
   match command {
-    :bill(_) => bill.text(estimate, edit problems)
-    :expand(_, code) => expansion.text(estimate, find(estimate, code), edit problems)
+    :bill(_, _) => bill.text(estimate, edit problems)
+    :expand(_, code, _) => expansion.text(estimate, find(estimate, code), edit problems)
     :measure(_, code) => takeoff.text(estimate.budget, find(estimate, code))
-    :resources(_, none) => resources.text(estimate, bill.whole_job(estimate, edit problems).0)
-    :resources(_, some(code)) =>
+    :resources(_, none, _) => resources.text(estimate, bill.whole_job(estimate, edit problems).0)
+    :resources(_, some(code), _) =>
       resources.text(estimate, find_chapter(estimate, code, edit problems))
   }
 }
@@ -63,21 +82,38 @@ fn print_problems(file: cli.FileOrDash, problems: Problems) {
   }
 }
 
+fn refuse(bad: BadQuote) -> u8 {
+  reason: LogLine = match bad.fault {
+    :no_equals => "it should be CODE=PRICE"
+    :not_a_number => "its price should be a number, such as 120.50"
+    :undefined => "no concept has that code"
+    :not_a_cost => "a chapter, the root or a percentage can't be quoted"
+    :repeated(main_code) => "{main_code} is already quoted"
+  }
+
+  io.report(bad_request, "bc3: can't use the quote {bad.text}, since {reason}")
+}
+
 fn main() -> u8 {
   command = cli.read<Command>("bc3") catch e { return cli.report(e) }
+  quotes = command.quotes() catch bad { return refuse(bad) }
   file = command.input()
   bytes = io.reader_or_stdin(file.path()).read_all() catch e {
     return io.report(bad_request, "bc3: {e}")
   }
 
   var problems = Problems()
-  report = report_for(command, bytes, edit problems) catch e {
+  report = report_for(command, quotes, bytes, edit problems) catch e {
     match e {
       Unreadable(fault) => problems.error(fault.line, fault.message)
       UnknownCode(unknown) => {
         // A record that was skipped or damaged may be why the code is unknown.
         print_problems(file, problems)
         return io.report(bad_request, "bc3: no {unknown.sought} has the code {unknown.code}")
+      }
+      BadQuote(bad) => {
+        print_problems(file, problems)
+        return refuse(bad)
       }
     }
 

@@ -68,7 +68,7 @@ pub fn price_all(budget: Budget) -> List<Breakdown> {
   costs
 }
 
-fn cost_of(budget: Budget, concept: Concept, costs: [Breakdown]) -> Breakdown {
+pub fn cost_of(budget: Budget, concept: Concept, costs: [Breakdown]) -> Breakdown {
   claim is_cost_of(result, budget, concept, costs)
   claim adds_up(concept, result)
   claim every line in concept.lines {

@@ -1,0 +1,62 @@
+// Prices from the command line, which take the place of the file's for one run.
+import printf
+import ./budget { Budget, Concept, Id }
+import ./number { Number }
+
+// `code` may be a synonym, and `written` is the price as it was typed.
+pub data Quote { code: Text, price: Number, written: Text }
+
+pub type Fault = no_equals | not_a_number | undefined | not_a_cost | repeated(main_code: Text)
+
+// `text` is the whole quote, as it was typed.
+pub data BadQuote { text: Text, fault: Fault }
+
+// Reads CODE=PRICE. A code may have an = of its own.
+pub fn Quote.read(text: Str) -> Quote {
+  (code, some(written)) = text.cut_last('=') else fail BadQuote { text, fault: :no_equals }
+  price = Number.read(written) else fail BadQuote { text, fault: :not_a_number }
+  Quote { code, price, written }
+}
+
+// Returns the quotes that were refused. The rest are applied even so, since the file's problems are
+// still reported, and a price that's been quoted mustn't be called missing.
+pub fn apply(edit budget: Budget, quotes: [Quote]) -> List<BadQuote> {
+  var quoted = Set<Id>(), refused = List<BadQuote>()
+  for quote in quotes {
+    id = target(budget, quote.code, quoted) catch fault {
+      refused.push(BadQuote { text: "{quote.code}={quote.written}", fault })
+      continue
+    }
+
+    quoted.add(id)
+    set_price(edit budget.concepts[id], quote.price)
+  }
+
+  refused
+}
+
+fn target(budget: Budget, code: Str, quoted: Set<Id>) -> Id {
+  id = budget.find(code) else fail Fault.undefined
+  concept = budget.concepts[id]
+  if concept.kind is not :cost { fail Fault.not_a_cost }
+  if quoted.has(id) { fail Fault.repeated(concept.code) }
+  id
+}
+
+// From here on, the concept is priced and reported like any other that has only a stated price.
+fn set_price(edit concept: Concept, price: Number) {
+  concept.price = :given(price)
+  concept.replaced_lines = replace(edit concept.lines, [])
+  concept.is_damaged = false
+}
+
+// What a report ends with. A `layout.paragraph` could wrap a quote's line.
+pub fn footer(budget: Budget, quotes: [Quote]) -> Text {
+  if quotes.is_empty() { return "" }
+  "\n" + quotes.map(quote => footer_line(budget, quote)).join("")
+}
+
+fn footer_line(budget: Budget, quote: Quote) -> Text {
+  code = printf.replace_control_chars(budget.main_code(quote.code))
+  "Quoted price: {code} at {quote.written}\n"
+}
