@@ -42,6 +42,7 @@ data Job {
   prices: [Stated; 6],
   types: [ConceptType; 6],
   lines: List<Use>,
+  quotes: [Stated?; 4] = [none; 4],  // for the item, the crew, the mix and the labor
 }
 
 // The decimals of each stage, by the standard's names.
@@ -125,6 +126,10 @@ fn Job.file(self) -> Text {
   text
 }
 
+fn Job.typed_quotes(self) -> List<Quote> {
+  Code.all.filter_map(code => Quote.read("{code.text}={written(try @quote(code))}"))
+}
+
 // The model counts in millionths.
 fn millionths(value: Stated) -> Integer { Integer.from_int(value * 100) }
 
@@ -146,7 +151,15 @@ fn round(value: Integer, places: Int) -> Integer {
 
 fn Code.is_chapter(self) -> Bool { self is :root | :chapter }
 
-fn Job.lines_of(self, code: Code) -> List<Use> { @lines.filter(line => line.parent == Int(code)) }
+fn Job.quote(self, code: Code) -> Stated? { try @quotes.get(Int(code) - Int(Code.item)) }
+
+fn Job.unquoted(self) -> Job { Job { ..self, quotes: [none; 4] } }
+
+fn Job.own_price(self, code: Code) -> Integer { millionths(@quote(code) else @prices[Int(code)]) }
+
+fn Job.lines_of(self, code: Code) -> List<Use> {
+  @lines.filter(line => line.parent == Int(code) and @quote(code) is none)
+}
 
 fn Job.measured(self, line: Use) -> Integer? {
   if line.child.mask is not none { return none }
@@ -203,7 +216,7 @@ fn total(priced: [PricedLine]) -> Integer? {
 
 fn Job.cost(self, code: Code, above: [Code]) -> Integer? {
   if code is :undefined or above.has(code) { return none }
-  if @lines_of(code).is_empty() { return millionths(@prices[Int(code)]) }
+  if @lines_of(code).is_empty() { return @own_price(code) }
   if not code.is_chapter() and @lines_of(code).any(line => line.child.is_chapter()) { return none }
   total(@priced_lines(code, above))
 }
@@ -385,7 +398,7 @@ fn Job.resource(self, code: Code, uses: [Route]) -> (Text, Integer) {
 
   is_item = uses.all(route => route.is_in_chapter())
   price_places = if code.is_chapter() { dm } else if is_item { duo } else { des }
-  price = round(millionths(@prices[Int(code)]), price_places)
+  price = round(@own_price(code), price_places)
   amount = product(quantity, price, dm)
   figures = "{modeled(quantity, places)} {modeled(price, price_places)} {modeled(amount, dm)}"
   ("{code.text} {figures}", amount)
@@ -466,6 +479,7 @@ fn Job.nested(self, count: Size, spine: [Stated?]) -> Job {
 test "prices and reports agree with the model" (generated: Job, spine: [Stated?; 5], wild: Use?) {
   var job = generated.nested(12, spine)
   if wild is some(line) { job.lines.push(line) }
+  expect_as_modeled(job.unquoted())
   expect_as_modeled(job)
 }
 
@@ -475,10 +489,12 @@ test "Rounding is 0 if no figure had to be rounded" (generated: Job, spine: [Sta
   job = generated.nested(8, spine)
   exact_terms = "~K||{written(job.indirect)}|{`99\`.repeat(14)}|"
   var problems = Problems()
-  estimate = Estimate.read(job.file() + exact_terms, edit problems)
-  for chapter in [Code.root, Code.chapter] {
-    id = estimate.budget.find(chapter.text) else panic("it's defined")
-    expect rows_of(resources.text(estimate, id)).has("Rounding 0." + "0".repeat(99))
+  for quotes in [List<Quote>(), job.typed_quotes()] {
+    estimate = Estimate.read(job.file() + exact_terms, edit problems, quotes)
+    for chapter in [Code.root, Code.chapter] {
+      id = estimate.budget.find(chapter.text) else panic("it's defined")
+      expect rows_of(resources.text(estimate, id)).has("Rounding 0." + "0".repeat(99))
+    }
   }
 }
 
@@ -522,6 +538,22 @@ test "each precision of the third field applies to its own stages alone" {
   expect_as_modeled(awkward_job(:third(places)))
 }
 
+test "any mix of quotes is rounded as stated prices are, even where they replace lines" {
+  job = awkward_job(
+    each(
+      Declared.first([2, 2, 2, 3, 4, 1, 3, 2]),
+      Declared.third([3, 2, 0, 3, 3, 0, 2, 1, 3, 2, 2, 2, 2, 0]),
+    )
+  )
+  quotes: [Stated?; 4] = [
+    each(none, 273_456),
+    each(none, -14_565),
+    each(none, 98_765),
+    each(none, 123_455),
+  ]
+  expect_as_modeled(Job { ..job, quotes })
+}
+
 // In a generated job, a chapter inside an item nearly always closes a cycle too.
 test "the reports on an item that contains a chapter agree with the model" {
   lines: List<Use> = [
@@ -536,9 +568,9 @@ test "the reports on an item that contains a chapter agree with the model" {
 // Compares each concept's price, the whole bill, and the whole of each expansion and resource list.
 fn expect_as_modeled(job: Job) {
   var problems = Problems()
-  estimate = Estimate.read(job.file(), edit problems)
+  estimate = Estimate.read(job.file(), edit problems, job.typed_quotes())
   defined = Code.all[..6]
-  expect problems.has_errors() == defined.any(code => job.cost(code, []) is none)
+  expect problems.has_errors() == defined.any(code => job.unquoted().cost(code, []) is none)
   expect rows_of(bill.text(estimate, edit problems)) == job.bill()
 
   for code in defined {
