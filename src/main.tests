@@ -1026,6 +1026,62 @@ test "a bad quote gets a message that names it, and no report" with scenarios {
   })
 }
 
+test "measure takes no quote" with scenarios {
+  with_tool(() => {
+    expect run_command("measure garage.bc3 MURO --price MURO=1")
+      == CommandResult { exit_code: 2, stderr: "bc3: unknown option --price (see --help)\n" }
+  })
+}
+
+test "a quote's unknown code comes after the file's problems, which may explain it" with scenarios {
+  with_tool(() => {
+    file = "~C|R##|||9|~C|A|~D|R|A|\n~B|A|NEW|\n~C|S|~D|S|S|"
+    result = run_command("bill - --price NEW=1 --price A=2", input: file)
+    expect result.exit_code == 2 and result.stdout == ""
+    expect result.stderr.lines() == [
+      "-:2: warning: skipped an unsupported ~B record",
+      "-:3: error: circular reference: S -> S",
+      `bc3: can't use the quote "NEW=1", since no concept has that code`,
+    ]
+  })
+}
+
+test "every report ends with its quotes, even one that has no figures" with scenarios {
+  with_tool(() => {
+    command =
+      each("bill -", "resources -", "resources - C", "expand - R", "expand - A", "expand - %")
+    file = "~C|R##|~C|C#|||0|~C|A|~C|%|~D|R|A|" + each("", "~Y|R|Z|")
+    result = run_command("{command} --price A=+01200.", input: file)
+    expect result.stdout.ends_with("\n\nQuoted price: A at +01200.\n")
+  })
+}
+
+test "a quote's line is never wrapped, and can't control the terminal" with scenarios {
+  with_tool(() => {
+    long = "X".repeat(100)
+    file = "~C|R##|||0|~C|-{long}|~C|A\x1b[2J\\B|"
+    result = run_command("bill - --price B=1 --price -{long}=-2", input: file)
+    expect result.stdout.ends_with("[2J at 1\nQuoted price: -{long} at -2\n")
+    expect not result.stdout.contains("\x1b")
+  })
+}
+
+test "a quoted item is a resource, and needs none of its parts" with scenarios {
+  with_tool(() => {
+    result = run_on(walls_and_doors, "resources job.bc3 --price MIX=80")
+    expect has_row(result, "MIX m3 Mortar 0.500 80.00 40.00") and not result.stdout.contains("CEM")
+    expect has_row(result, "MO1 h Mason 5.000 20.00 100.00") and has_row(result, "Rounding 0.00")
+  })
+}
+
+test "a quote leaves the expansions of the item's parts as they were" with scenarios {
+  with_tool(() => {
+    command = "expand job.bc3 {each("MIX", "BRICK")}"
+    expect run_on(walls_and_doors, "{command} --price WALL=30").stdout
+      == run_on(walls_and_doors, command).stdout + "\nQuoted price: WALL at 30\n"
+  })
+}
+
 test "a file that can't be read, and a wrong command" with scenarios {
   with_tool(() => {
     expect run_command("bill x")

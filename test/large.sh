@@ -35,6 +35,19 @@ expect_row 'P1 u Brick 600,000.000 0.25 150,000.00'
 expect_row 'Percentages 120,000.00'
 expect_row 'TOTAL 6,270,000.00'
 
+# 10,000 of those items are quoted at 10.00, and dearer labor makes the rest 31.10.
+quotes=$(awk 'BEGIN {
+  print "--price MO1=30"
+  for (c = 0; c < 20; c++) for (i = 0; i < 500; i++) print "--price I" c "." i "=10"
+}')
+"$PROGRAM" bill wide.bc3 $quotes > out
+expect_total '8,064,000.00'
+"$PROGRAM" expand wide.bc3 R $quotes > out
+[ "$(grep -c '^Quoted price' out)" = 10001 ]
+"$PROGRAM" resources wide.bc3 $quotes > out
+expect_row 'MO1 h Labor 240,000.000 30.00 7,200,000.00'
+expect_row 'Rounding 0.00'
+
 # 20,000 levels of two parts, which each use both parts of the next level.
 awk 'BEGIN {
   print "~C|R##|~D|R|A0\\1\\3|~C|A20000|||20|~C|B20000|||20|"
@@ -67,3 +80,10 @@ code=0
 [ "$code" = 1 ]
 [ "$(grep -c 'circular reference' err)" = 100001 ]
 expect_total '\?'
+
+# A quote halfway down prices the job, and the cycle is still reported.
+code=0
+"$PROGRAM" bill deep.bc3 --price P50000=7 > out 2> err || code=$?
+[ "$code" = 1 ]
+[ "$(grep -c 'circular reference' err)" = 100001 ]
+expect_total '507.00'
