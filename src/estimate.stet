@@ -39,6 +39,16 @@ pub type Estimate { pub readonly budget: Budget, pub readonly costs: List<Breakd
   }
 
 pub fn Estimate.read(bytes: [u8], edit problems: Problems, quotes: [Quote] = []) -> Estimate {
+  // Each quote is its concept's total. With no lines, that's rounded as a stated price is.
+  claim if succeeds {
+    every quote in quotes {
+      result.budget.find(quote.code) is some(id)
+        and id < result.costs.size
+        and result.costs[id].total == quote.price
+        and result.budget.concepts[id].lines.is_empty()
+    }
+  }
+
   var budget = reader.read(bytes, edit problems)
   refused = quoting.apply(edit budget, quotes)
   costs = pricing.price_all(budget)

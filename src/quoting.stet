@@ -21,8 +21,25 @@ pub fn Quote.read(text: Str) -> Quote {
 // Returns the quotes that were refused. The rest are applied even so, since the file's problems are
 // still reported, and a price that's been quoted mustn't be called missing.
 pub fn apply(edit budget: Budget, quotes: [Quote]) -> List<BadQuote> {
+  claim result.is_empty() == are_acceptable(old budget, quotes)
+  claim if result.is_empty() {
+    every quote in quotes { is_applied(budget, quote) }
+  }
+
+  claim differs_only_by(old budget, budget, quotes)
+
   var quoted = Set<Id>(), refused = List<BadQuote>()
-  for quote in quotes {
+  for at, quote in quotes {
+    invariant differs_only_by(old budget, budget, quotes)
+    invariant refused.is_empty() == are_acceptable(old budget, quotes[..at])
+    invariant if refused.is_empty() {
+      every id: Id { quoted.has(id) == is_quoted(old budget, id, quotes[..at]) }
+    }
+
+    invariant if refused.is_empty() {
+      every done in quotes[..at] { is_applied(budget, done) }
+    }
+
     id = target(budget, quote.code, quoted) catch fault {
       refused.push(BadQuote { text: "{quote.code}={quote.written}", fault })
       continue
@@ -59,4 +76,37 @@ pub fn footer(budget: Budget, quotes: [Quote]) -> Text {
 fn footer_line(budget: Budget, quote: Quote) -> Text {
   code = printf.replace_control_chars(budget.main_code(quote.code))
   "Quoted price: {code} at {quote.written}\n"
+}
+
+// The terms of the claims.
+
+pub spec fn is_quoted(budget: Budget, id: Id, quotes: [Quote]) -> Bool {
+  any quote in quotes { budget.find(quote.code) == id }
+}
+
+// Whether each quote names a cost, and no two name the same one.
+pub spec fn are_acceptable(budget: Budget, quotes: [Quote]) -> Bool {
+  every at, quote in quotes {
+    budget.find(quote.code) is some(id)
+      and budget.concepts.get(id)?.kind is some(:cost)
+      and not is_quoted(budget, id, quotes[..at])
+  }
+}
+
+pub spec fn is_applied(budget: Budget, quote: Quote) -> Bool {
+  budget.find(quote.code) is some(id)
+    and budget.concepts.get(id) is some(concept)
+    and concept.price == :given(quote.price)
+    and concept.lines.is_empty()
+    and not concept.is_damaged
+}
+
+pub spec fn differs_only_by(before: Budget, after: Budget, quotes: [Quote]) -> Bool {
+  identical(after.terms, before.terms)
+    and identical(after.ids, before.ids)
+    and after.concepts.size == before.concepts.size
+    and every id, concept in before.concepts {
+      after.concepts[id].kind == concept.kind
+        and (is_quoted(before, id, quotes) or identical(after.concepts[id], concept))
+    }
 }
