@@ -1,12 +1,16 @@
 // A budget that has been read, priced and checked. Every report prints from one of these, and so
 // they all show the same figures.
+part independence
+
+import big
 import ./audit
-import ./breakdown { Breakdown, is_sum_of }
-import ./budget { Budget, Concept, Id }
+import ./breakdown { Breakdown, Row, is_sum_of }
+import ./budget { Budget, Concept, Id, Line }
 import ./number { Number, exact }
+import ./ordering
 import ./pricing
 import ./problems { Problems }
-import ./quoting { Quote }
+import ./quoting { Quote, differs_only_by, is_quoted }
 import ./reader
 
 pub type Estimate { pub readonly budget: Budget, pub readonly costs: List<Breakdown> }

@@ -101,7 +101,7 @@ spec fn nearest(numerator: Int, denominator: Int) -> Int {
   if numerator < 0 { -magnitude } else { magnitude }
 }
 
-proof fn only_one_is_nearest(whole: Int, numerator: Int, denominator: Int) {
+pub proof fn only_one_is_nearest(whole: Int, numerator: Int, denominator: Int) {
   require denominator > 0, is_nearest(whole, numerator, denominator)
   claim whole == nearest(numerator, denominator)
 }
