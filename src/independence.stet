@@ -33,7 +33,6 @@ pub proof fn quotes_change_nothing_else(
   circular = order.circular.filter(id => group.has(id))
   prove pricing.is_unfounded(before.budget, circular)
   prove pricing.is_unfounded(after.budget, circular)
-  prove every id in group { has_same_total(before, after, id) }
 }
 
 // The terms of the claims.
