@@ -8,6 +8,7 @@ decimals. Build it with `stet build`, which writes tmp/main, and try the example
     tmp/main measure examples/garage.bc3 MURO    # the measurements behind a quantity
     tmp/main resources examples/garage.bc3       # the labor, machines and materials of the job
     tmp/main resources examples/garage.bc3 02    # the same, for one of a chapter
+    tmp/main bill examples/garage.bc3 --price PCEM=120.50    # the bill, at a quoted price
 
 A file named `-` is standard input. Problems go to standard error, as in
 `job.bc3:21: error: missing reference: AMORT uses "PCEM", which isn't defined`. A figure that depends
@@ -16,8 +17,8 @@ a measurement belongs, the totals of chapters become `?`, but their items' figur
 it. Some errors in a `~C`'s codes leave no `?`, so check the exit code before you rely on a figure.
 
 The exit code is 0 if there were only warnings, 1 if the file has an error anywhere, 2 for a wrong
-command, an unknown code, a code that should be a chapter's and isn't, or a file that can't be opened,
-and 3 if output was lost.
+command, a bad quote, an unknown code, a code that should be a chapter's and isn't, or a file that can't
+be opened, and 3 if output was lost.
 
 ## How it prices
 Each stage is rounded to the decimals that the `~K` record declares, with halves away from zero. The
@@ -50,6 +51,19 @@ The type in a `~C` chooses its table: 1 is Labor, 2 Machinery, 3 Materials, and 
 A summary then adds percentages and indirect costs, to reach the bill's total. Its Rounding is what's
 left, since the bill rounds at each stage and the list rounds each quantity just once. If the total is
 `?`, any quantity might be too low, so none is printed. NOTES.md has the finer rules.
+
+## Quotes
+`bill`, `expand` and `resources` take `--price CODE=PRICE`, which can be repeated. For that run, the
+material, labor, machine or item costs PRICE wherever it's used, and the report ends with a line for each
+quote. CODE may be a synonym, and ends at the last `=`. PRICE is written as in the file.
+
+A quote takes the place of a stated price, an empty one or a whole decomposition. It's rounded as a stated
+price is, and takes indirect costs in a chapter. `resources` lists a quoted item itself, and doesn't break
+it down. With any quote, stated prices aren't compared with their lines. Faults in the lines that a quote
+replaces are still reported, and still give exit code 1, though they leave no `?`.
+
+A quote is refused if it's malformed, if its code is unknown or is that of a chapter, the root or a
+percentage, or if its concept already has one.
 
 ## What it reads
 `~V` (for the character set: ANSI, 850 or 437, and UTF-8 is recognized), `~K`, `~C`, `~T`, `~D`, `~Y`,
@@ -106,6 +120,11 @@ Between those, this is proved for every budget on which the code returns:
 - In that list, each amount is its quantity × its price, rounded once, and each table's rows add up to
   its total. The summary adds up to the bill's total, or the chapter's. That's because Rounding is
   what's left, so it doesn't show that the other lines are right.
+- Well-formed quotes are accepted just when each names a material, labor, machine or item, and no two
+  name the same one. Each is then its concept's total. The rules above hold for the budget in which
+  those concepts have their quotes as stated prices, and no lines.
+- A quote changes no total that doesn't depend on the quoted concept. Nor does it change the quantity,
+  price or amount of a row that doesn't, even in a chapter whose total does.
 
 The claims about measured lines take a sheet's total, and whether the sheet is used at all, from the
 program's own code, and assume that it returns. It isn't proved that the program never panics.
@@ -119,8 +138,10 @@ Only tested:
 - The step from a resource's exact quantity to its row: its rounding, its price, its table and its
   place there, and that one which comes to 0 is still listed. So are the summary's Percentages and
   Indirect costs, and that Rounding is 0 where no figure had to be rounded.
+- Reading a quote from the command line, and that every report ends with its quotes.
 - That the reports print the figures that they're given, each in its right place.
 
 An independent model writes out the bill, every expansion and every list of resources, row by row, for
-generated budgets and for a fixed one at many mixes of precision. A script runs 50,000 items, 100,000
-levels of nesting and 20,000 levels of shared parts, each in about a second.
+generated budgets and for a fixed one at many mixes of precision, with and without quotes. A script runs
+50,000 items, the same with 10,000 quotes, 100,000 levels of nesting and 20,000 levels of shared parts,
+each in about a second.
