@@ -93,53 +93,64 @@ Dates, labels and currencies after the first are ignored. A certification or an 
   second, and 100,000 take 8 s or more.
 
 ## What's proved, and what's tested
-The proofs begin with the budget as it was read, and end with the figures that the reports are given.
-Between those, this is proved for every budget on which the code returns:
+The proofs cover the calculation. Reading the file and printing the reports are only tested. The rules
+below hold whenever the calculation finishes, and it isn't proved that the program never crashes.
+
+A quoted concept counts here as having its quote as a stated price, and no lines. So a fault in the lines
+that a quote replaces, even a missing or circular reference, withholds no total and no list of resources.
+
+Proved about prices:
 - Sums and products are exact, and rounding gives the nearest figure, with halves away from zero.
-- Each line of a decomposition gets a row with that line's own code and quantity, and with the price
-  that follows from its part's total. This holds in a faulty budget too, where a figure may be unknown.
 - Factors, yields, rates, amounts, sums, prices and indirect costs are each rounded at their own stage
-  of the table above. Only the items of a chapter take indirect costs.
-- Each amount is its quantity × its price, rounded once, and a total is the sum of the amounts. That
-  includes each chapter's total, and the bill's.
-- A percentage applies to the sum of exactly the earlier lines that begin with its own mask.
-- The price that's worked out for a concept as an item, or as an ingredient, is the one in every row
-  that uses it in that way.
+  of the table above.
+- Each line of a decomposition gets a row with its own code and quantity, and its part's price. That's
+  so in a faulty budget too, though a figure may then be `?`.
+- Each amount is its quantity × its price, rounded once. The total of a decomposition, a chapter or the
+  bill is the sum of its lines' amounts.
+- A percentage applies to the sum of exactly the earlier lines that it covers.
+- A concept has the same price wherever it's an item of a chapter, and the same price wherever it's an
+  ingredient.
+- Only the items of a chapter take the indirect costs of `~K`, and no work takes them twice. They're
+  added even if the file's own prices or percentages already include indirect costs.
 - A measured total is the sum of its rows' results, without the subtotals, rounded once. If a formula
-  is unsolved it's the stated total, and if a row has no result for another reason there's none.
-- A concept has no total if it's on a cycle, has a line whose code wasn't found or whose quantity is
-  unknown, has neither a price nor lines, was marked as damaged, is an item that contains a chapter,
-  or depends on one that has no total. If none of that is true of it or of anything below it, it does
-  get a total.
-- No work takes the indirect costs of `~K` twice, since no chapter is anywhere below a priced item.
+  can't be worked out, the stated total is used. If a row can't be read, there's no total.
+
+Proved about faults:
+- A concept has no total just when it, or something that it depends on:
+  - is part of a circular reference, or has a line with a missing reference or an unknown quantity;
+  - has neither lines nor a price that can be read;
+  - was found to be damaged, as by a record that's cut short or a stray measurement;
+  - or is an item that contains a chapter.
 - Recording a warning doesn't change whether the file counts as having an error.
-- A job or a chapter gets a list of resources just when it has a total, and so never if there's a
-  missing or circular reference below it.
-- Every use of a resource counts exactly once. Before it's rounded, a resource's quantity is exactly the
-  sum, over all its routes, of the product of their rows' quantities.
-- In that list, each amount is its quantity × its price, rounded once, and each table's rows add up to
-  its total. The summary adds up to the bill's total, or the chapter's. That's because Rounding is
-  what's left, so it doesn't show that the other lines are right.
-- Well-formed quotes are accepted just when each names a material, labor, machine or item, and no two
-  name the same one. Each is then its concept's total. The rules above hold for the budget in which
-  those concepts have their quotes as stated prices, and no lines.
-- A quote changes no total that doesn't depend on the quoted concept. Nor does it change the quantity,
-  price or amount of a row that doesn't, even in a chapter whose total does.
 
-The claims about measured lines take a sheet's total, and whether the sheet is used at all, from the
-program's own code, and assume that it returns. It isn't proved that the program never panics.
+Proved about resources:
+- A job or a chapter gets a list of resources just when it has a total.
+- Every use of a resource counts exactly once in its exact quantity. That's found by multiplying the
+  quantities along each route down to it, and adding the routes. That each resource then gets one row,
+  with that quantity rounded, is only tested.
+- Each row's amount is its quantity × its price, rounded once, and each table's rows add up to its total.
+- The summary adds up to the bill's total, or the chapter's. But Rounding is whatever is left, so this
+  doesn't show that the other lines are right.
 
-Only tested:
-- Reading the file. That includes which field of `~K` sets each precision, finding codes and masks,
-  noticing a record that's damaged or cut short, and matching a measurement to its line.
-- Which rows of a sheet count, each row's result, subtotals and formulas.
+Proved about quotes:
+- The check on quotes passes just when each names a material, labor, machine or item, and no two name
+  the same one. That a run is refused just when this check fails is only tested.
+- Each quote is its concept's price, before rounding and indirect costs.
+- Putting a quote into a budget changes no total that doesn't depend on the quoted concept. Nor does it
+  change a row that doesn't, even in a chapter whose total does. That `--price` does nothing else to the
+  budget is only tested.
+
+Also only tested:
+- In reading the file: which field of `~K` sets each precision, finding codes and what each percentage's
+  code covers, noticing a record that's damaged or cut short, and matching a measurement to its line.
+- Whether a measurement sheet is used in place of the line's own quantity, which of its rows count, each
+  row's result, subtotals and formulas.
 - The messages, their lines and the exit code. That includes the warning for each kind of skipped
   record, when each other warning is given, and that line ends make no difference.
-- The step from a resource's exact quantity to its row: its rounding, its price, its table and its
-  place there, and that one which comes to 0 is still listed. So are the summary's Percentages and
-  Indirect costs, and that Rounding is 0 where no figure had to be rounded.
+- Each resource's price, its table and its place there. So are the summary's Percentages and Indirect
+  costs, and that Rounding is 0 where no figure had to be rounded.
 - Reading a quote from the command line, and that every report ends with its quotes.
-- That the reports print the figures that they're given, each in its right place.
+- That the reports print the figures that were worked out, each in its right place.
 
 An independent model writes out the bill, every expansion and every list of resources, row by row, for
 generated budgets and for a fixed one at many mixes of precision, with and without quotes. A script runs
