@@ -314,6 +314,91 @@ test "a row whose figures give way to an earlier 5*4 gets a warning" with scenar
   })
 }
 
+test "a malformed formula that begins with a variable leaves no quantity" with scenarios {
+  with_tool(() => {
+    result = bill_of([
+      `~C|R##||Job|`,
+      `~C|W|m2|Floor|5|`,
+      `~C|X|m2|Porch|7|`,
+      `~C|Y|u|Door|200|`,
+      `~D|R|W\1\\X\1\\Y\1\2\|`,
+      `~M|R\W|||`,
+      `\Hall\10\\\\`,
+      `3\A=4*2.5\\\\\|`,
+      `~M|R\X|||3\a deducir 2*3\\\\\|`,
+    ])
+    expect result.stdout.lines() == [
+      "Bill of quantities for R: Job",
+      "",
+      "Summary",
+      "Code  Unit  Description  Quantity   Price  Amount",
+      "W     m2    Floor               ?    5.00       ?",
+      "X     m2    Porch               ?    7.00       ?",
+      "Y     u     Door            2.000  200.00  400.00",
+      "            TOTAL                               ?",
+      "",
+      "NOT PRICED: each figure shown as ? depends on an error in the file.",
+    ]
+    expect result.exit_code == 1
+    expect result.stderr.lines() == [
+      "job.bc3:8: error: a formula for W {is_malformed}",
+      "job.bc3:9: error: a formula for X {is_malformed}",
+    ]
+  })
+}
+
+const is_malformed = "can't be worked out, since it isn't plain arithmetic on a, b, c, d and p"
+
+test "a malformed formula that begins with a variable gives way to a stated total" with scenarios {
+  with_tool(() => {
+    result = bill_of([
+      `~C|R##||Job|`,
+      `~C|W|m2|Floor|5|`,
+      `~D|R|W\1\\|`,
+      `~M|R\W||20|`,
+      `\Hall\10\\\\`,
+      `3\A=4*2.5\\\\\|`,
+    ])
+    expect result.stdout.lines() == [
+      "Bill of quantities for R: Job",
+      "",
+      "Summary",
+      "Code  Unit  Description  Quantity  Price  Amount",
+      "W     m2    Floor          20.000   5.00  100.00",
+      "            TOTAL                         100.00",
+    ]
+    expect result.exit_code == 0
+    expect result.stderr
+      == "job.bc3:6: warning: a formula for W {is_malformed}, so the stated total is used\n"
+  })
+}
+
+test "a formula that no row takes counts as nothing, with a warning" with scenarios {
+  with_tool(() => {
+    file: List<Text> = [
+      `~C|R##||Job|`,
+      `~C|W|m2|Floor|5|`,
+      `~D|R|W\1\\|`,
+      `~M|R\W|||`,
+      `3\a*b/2\\\\\`,
+      `\Gable\3\4\\\`,
+      `3\4*2.5+d\\\\\|`,
+    ]
+    result = run_on(file, "measure job.bc3 W")
+    expect result.stdout.lines() == [
+      "Measurement of W, line 1 of R",
+      "Comment           Count  Length  Width  Height  Partial  Total",
+      "Formula: a*b/2",
+      "Gable              3.00    4.00                    6.00",
+      "Formula: 4*2.5+d",
+      "Total                                                     6.00",
+    ]
+    expect result.exit_code == 0
+    expect result.stderr
+      == "job.bc3:7: warning: a formula for W counts as nothing, since no row with figures takes it\n"
+  })
+}
+
 test "a certification is billed as a budget, with a warning" with scenarios {
   with_tool(() => {
     result = bill_of([
