@@ -1,4 +1,4 @@
-import ./helpers { budget_of }
+import ./helpers { budget_of, lines_with }
 
 // Takes a file's lines.
 fn findings(lines: [Str]) -> List<Text> {
@@ -176,12 +176,6 @@ test "a row is warned of just when it loses a figure or ignores them all" (rows:
   found = findings([lines.join("\n") + "|"])
   expect lines_with(found, "warning: a row that measures A rounds") == rounded
   expect lines_with(found, "warning: a row that measures A inherits") == inherited
-}
-
-fn lines_with(messages: [Text], words: Str) -> List<Int> {
-  messages
-    .filter(message => message.contains(words))
-    .map(message => message.cut(':').0.to_int() else panic("a message begins with its line"))
 }
 
 test "a row is warned of wherever its sheet is shown, and not once it has been replaced" {

@@ -43,3 +43,30 @@ table Token | text: Str {
 test "any formula gives a value or a fault" (tokens: List<Token>) {
   _ = value(tokens.map(token => token.text).join("")) catch _ { "" }
 }
+
+// Decides by rewriting, where x stands for any operand, so it shares nothing with the code.
+fn is_arithmetic(tokens: [Text]) -> Bool {
+  var shape = tokens.map(token => if token is "a" | "d" | "0" { "x" } else { token }).join("")
+  loop {
+    shorter = shape.replace("(x)", "x").replace("x/x", "x").replace("x-x", "x")
+    if shorter != shape {
+      shape = shorter
+    } else if shape.starts_with("-") or ["(-", "/-", "--"].any(sign => shape.contains(sign)) {
+      shape = shape.trim_prefix("-").replace("(-", "(").replace("/-", "/").replace("--", "-")
+    } else {
+      return shape == "x"
+    }
+  }
+}
+
+// `d` is empty and `/ 0` has no value, so another fault often comes before the malformed part.
+test "any formula of up to five tokens is malformed just when it isn't arithmetic" {
+  alphabet: List<Text> = ["a", "d", "0", "-", "/", "(", ")", "="]
+  size = each(0..=5)
+  for number in 0..alphabet.size.pow(size) {
+    tokens = List.filled_by(size, at => alphabet[number / alphabet.size.pow(at) % alphabet.size])
+    formula = tokens.join(" ")
+    outcome = value(formula) catch fault { "{fault.name}" }
+    expect (formula, outcome == "malformed") == (formula, not is_arithmetic(tokens))
+  }
+}

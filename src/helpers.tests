@@ -30,6 +30,13 @@ pub fn outcome_of(text: Str) -> List<Text> {
   outcome + problems.messages()
 }
 
+// The lines of the problems that have `words` in their messages.
+pub fn lines_with(messages: [Text], words: Str) -> List<Int> {
+  messages
+    .filter(message => message.contains(words))
+    .map(message => message.cut(':').0.to_int() else panic("a message begins with its line"))
+}
+
 pub fn concept_in(budget: Budget, code: Str) -> Concept {
   budget.concepts[budget.find(code) else panic("no such code")]
 }

@@ -1,4 +1,4 @@
-import ./helpers { outcome_of }
+import ./helpers { lines_with, outcome_of }
 
 const one_item = `~C|R##|~C|A|||100|~D|R|A|`
 
@@ -76,4 +76,96 @@ test "a formula that can't be worked out gives way to the stated total, and neve
   expect outcome_of(one_item + `~M|R\A||2.41|\\1\\\\3\a^0.5\2|`)
     == ["2.410 cost 241.00", "1: warning: {fault}, so the stated total is used"]
   expect outcome_of(one_item + `~M|R\A|||\\1\\\\3\a^0.5\2|`) == ["? cost ?", "1: error: {fault}"]
+}
+
+table Written     | text: Str       | is_malformed: Bool | needs_figures: Bool {
+  assignment      | "A=4*2.5"       | true               | false
+  remark          | "a deducir 2*3" | true               | false
+  function        | "b*sqrt(2)"     | true               | false
+  unclosed        | "2*(c+1"        | true               | false
+  comma           | "d*2,5"         | true               | false
+  unknown_name    | "S=4*2.5"       | true               | false
+  after_bad_ratio | "1/0 m2"        | true               | false
+  area            | "a*b/2"         | false              | true
+  late_variable   | "4*2.5+D"       | false              | true
+  constant        | "p*4"           | false              | false
+  cleared         | ""              | false              | false
+}
+
+type Start = plain | subtotal | formula(Written)
+
+data Drawn { start: Start, has_figures: Bool, begins_addition: Bool }
+
+// The first row is on line 2, and each has a line of its own.
+fn sheet_text(codes: Str, stated: Str, rows: [Drawn]) -> Text {
+  var text = "~M|{codes}||{stated}|"
+  for row in rows {
+    if row.begins_addition { text.add("|~N|{codes}|||") }
+    text.add(match row.start {
+      :plain => "\n\\Side"
+      :subtotal => "\n1\\Floor"
+      :formula(written) => "\n3\\{written.text}"
+    })
+
+    text.add(if row.has_figures { `\2\3\4\5\` } else { `\\\\\` })
+  }
+
+  text + "|"
+}
+
+fn malformed_lines(rows: [Drawn]) -> List<Int> {
+  var lines = List<Int>()
+  for at, row in rows {
+    if row.start is :formula(written) and written.is_malformed { lines.push(at + 2) }
+  }
+
+  lines
+}
+
+test "a sheet with a malformed formula gives its stated total, or an error" (rows: List<Drawn>) {
+  stated = each("", "77")
+  outcome = outcome_of(one_item + sheet_text(`R\A`, stated, rows))
+  malformed = malformed_lines(rows)
+  if malformed.is_empty() {
+    expect not outcome.any(text => text.contains("?") or text.contains("can't be worked out"))
+    return
+  }
+
+  has_total = stated != "" and not rows.any(row => row.begins_addition)
+  expect outcome[0] == if has_total { "77.000 cost 7,700.00" } else { "? cost ?" }
+  severity = if has_total { "warning" } else { "error" }
+  reported = lines_with(outcome, "{severity}: a formula for A can't be worked out, since it isn't")
+  expect malformed.all(line => reported.has(line))
+}
+
+test "a malformed formula is reported, whatever becomes of its sheet" (rows: List<Drawn>) {
+  sheet = sheet_text(`R\A`, each("", "77"), rows)
+  file = each(
+    one_item + sheet.replace(`\2\3`, `\x\3`),  // Some figures can't be read.
+    one_item + sheet + `~M|R\A||2|`,           // It's replaced.
+    `~C|R##|~D|R|A|` + sheet,                  // Its item isn't defined,
+    `~C|R##|~C|%\A|~D|R|A\\0.1|` + sheet,      // is a percentage,
+    `~C|R##|~C|A|||100|` + sheet,              // is on no line,
+    one_item + `~Y|R|A|` + sheet,              // or is on several.
+  )
+  reported = lines_with(outcome_of(file), "since it isn't plain arithmetic")
+  expect malformed_lines(rows).all(line => reported.has(line))
+}
+
+test "a formula for later rows is warned of just when none takes it" (rows: List<Drawn>) {
+  var untaken = List<Int>()
+  for at, row in rows {
+    if row.has_figures or not (row.start is :formula(written) and written.needs_figures) {
+      continue
+    }
+
+    next = rows[at + 1..].first_where(later => {
+      later.start is :formula(_) or (later.start is :plain and later.has_figures)
+    })
+
+    if next?.start is not some(:plain) { untaken.push(at + 2) }
+  }
+
+  outcome = outcome_of(one_item + sheet_text(`R\A`, each("", "77"), rows))
+  expect lines_with(outcome, "warning: a formula for A counts as nothing") == untaken
 }
