@@ -24,6 +24,7 @@
 12. I never see a resource's quantity that a missing or circular reference could have left short.
 13. A quote changes no figure of the bill that doesn't depend on the quoted concept.
 14. A report that was made with quotes always lists them.
+15. A malformed formula is always reported, and never counts as nothing.
 
 ## Other rules
 - An empty factor or yield is 1. A percentage with no rate is an error, and so is a concept that's
@@ -87,7 +88,11 @@
   against the rows. If the `~N` has only comments, its total is added to the sheet.
 - A formula can't be worked out if it's malformed, uses an empty figure, divides by zero, nests over
   200 deep or has a power of over 4,096 bits. That's a warning if the sheet states a total, and
-  otherwise an error.
+  otherwise an error. A malformed one can't, whatever it begins with, and even on a row with no figures.
+  In a sheet that's replaced, is a percentage's or fits no single line, it only gets a warning.
+- A well-formed formula that uses any of `a` to `d`, on a row with no figures, counts as nothing, and
+  gets a warning if no row with figures takes it. But one that fails before its first variable, as
+  `1/0+a` does, can't be worked out. An empty formula ends the one before it.
 - Skipped records get one warning for each kind, with a count and the first one's line. The file's
   problems are printed even if the code that was asked for is unknown, and the exit code is then 2.
 - `resources` with a chapter's code covers one of that chapter, however often the job uses it. The

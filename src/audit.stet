@@ -130,6 +130,15 @@ fn check_line(
   line = parent.lines[at]
   rows = cost.rows
   check_rows(line, budget.terms.precision, edit problems)
+  warn_of_untaken_formulas(line, edit problems)
+
+  var yield = pricing.or_one(line.yield)
+  if line.measurement() is some(sheet) {
+    tally = sheet.tally(budget.terms.precision)
+    check_measurement(line, sheet, tally, edit problems)
+    yield = tally.total
+  }
+
   part_id = line.concept else return  // The reader has reported it.
   part = budget.concepts[part_id]
   if budget.is_chapter_in_item(parent, line) {
@@ -157,13 +166,6 @@ fn check_line(
     problems.warn(line.source_line, "the price of {subject} rounds to zero")
   }
 
-  var yield = pricing.or_one(line.yield)
-  if line.measurement() is some(sheet) {
-    tally = sheet.tally(budget.terms.precision)
-    check_measurement(line, sheet, tally, edit problems)
-    yield = tally.total
-  }
-
   if line.factor.number()?.is_zero() != true and is_lost(yield, rows[at].quantity) {
     problems.warn(line.source_line, "the quantity of {subject} rounds to zero")
   }
@@ -172,13 +174,18 @@ fn check_line(
 // The standard has the rows prevail over the record's total and the decomposition's yield.
 fn check_measurement(line: Line, sheet: Sheet, tally: Tally, edit problems: Problems) {
   for at, outcome in tally.outcomes {
-    :unsolved(fault) = outcome else continue
-    source_line = sheet.rows[at].source_line
+    row = sheet.rows[at]
+    fault: formula.Fault = match outcome {
+      :unsolved(found) => found
+      :partial(none) if row.has_malformed_formula() => :malformed  // A figure is faulty too.
+      else => continue
+    }
+
     message = "a formula for {line.code} can't be worked out, since {fault.reason}"
     if tally.total is none {
-      problems.error(source_line, message)
+      problems.error(row.source_line, message)
     } else {
-      problems.warn(source_line, "{message}, so the stated total is used")
+      problems.warn(row.source_line, "{message}, so the stated total is used")
     }
   }
 
@@ -219,6 +226,24 @@ fn check_rows(line: Line, precision: Precision, edit problems: Problems) {
       advice = "check that the formula is meant to carry on"
       problems.warn(row.source_line, "{subject} {fault}, so {advice}")
     }
+  }
+}
+
+// A formula that needs figures, on a row with none, only counts through the plain rows after it.
+// If it's the only row, the line has a sheet but no measurement.
+fn warn_of_untaken_formulas(line: Line, edit problems: Problems) {
+  some(sheet) = line.sheet else return
+  var is_taken = false
+  for _, row in reverse sheet.rows {
+    if row.kind is :plain and row.is_measure() { is_taken = true }
+    if row.kind is not :formula { continue }
+
+    if not is_taken and not row.comment.is_empty() and not row.is_measure() {
+      fault = "counts as nothing, since no row with figures takes it"
+      problems.warn(row.source_line, "a formula for {line.code} {fault}")
+    }
+
+    is_taken = false
   }
 }
 

@@ -20,11 +20,35 @@ const number_bytes = ascii_set("0123456789.")
 
 // `variables` has the values of a, b, c and d.
 pub fn evaluate(formula: Str, variables: [Number?], places: Size) -> Number fails Fault {
+  // This comes first, since working a formula out stops at its first fault, of whatever kind.
+  if not is_well_formed(formula) { fail Fault.malformed }
+
   var input = scan.new(formula)
   value = read_sum(edit input, variables) catch TooDeep(_) { fail Fault.too_large }
-  if input.skip_to_token() is not none { fail Fault.malformed }
-
   Number.from_ratio(value.numerator, value.denominator, places) else panic("`inverse` refuses zero")
+}
+
+// Whether the formula is operands with an operator between each two, and its parentheses match.
+pub fn is_well_formed(formula: Str) -> Bool {
+  var input = scan.new(formula), depth = 0
+  loop {
+    if input.eat_token("-") or input.eat_token("+") { continue }
+    if input.eat_token("(") {
+      depth += 1
+      continue
+    }
+
+    match input.eat_word(letters).lower_ascii() {
+      "" => if Number.read(input.eat_word(number_bytes)) is none { return false }
+      "a" | "b" | "c" | "d" | "p" => {}
+      else => return false
+    }
+
+    while depth > 0 and input.eat_token(")") { depth -= 1 }
+    operator = input.skip_to_token() else return depth == 0
+    if operator is not '+' | '-' | '*' | '/' | '^' { return false }
+    _ = input.next()
+  }
 }
 
 // Whether the formula names any of a, b, c and d, even if it can't be worked out.
@@ -73,6 +97,7 @@ fn Fraction.power(self, exponent: Fraction) -> Fraction {
   if division.quotient.negative { raised.inverse() } else { raised }
 }
 
+// This and the functions below are only given a formula that's well formed.
 fn read_sum(edit input: Scanner, variables: [Number?]) -> Fraction {
   var sum = read_product(edit input, variables)
   loop {
@@ -113,16 +138,16 @@ fn read_power(edit input: Scanner, variables: [Number?]) -> Fraction {
 fn read_operand(edit input: Scanner, variables: [Number?]) -> Fraction {
   if input.eat_token("(") {
     inner = read_sum(edit input, variables)
-    if not input.eat_token(")") { fail Fault.malformed }
+    _ = input.eat_token(")")
     return inner
   }
 
   name = input.eat_word(letters).lower_ascii()
   Fraction.of(match name {
-    "" => Number.read(input.eat_word(number_bytes)) else fail Fault.malformed
+    "" => Number.read(input.eat_word(number_bytes)) else panic("the formula is well formed")
     "a" | "b" | "c" | "d" => variables[name[0] - 'a'] else fail Fault.empty_variable
     // pi, as the standard gives it
     "p" => Number { units: Integer.from_int(31_415_926), places: 7 }
-    else => fail Fault.malformed
+    else => panic("the formula is well formed")
   })
 }

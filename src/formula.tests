@@ -22,7 +22,8 @@ test "what can't be worked out exactly is refused" {
   expect value(each("1/(a-2)", "0^-1", "1/(1/0)")) fails :division_by_zero
   expect value("a^c") fails :fractional_power
   expect value(each("9^9^9^9", "9^99999999999999999999")) fails :too_large
-  expect value("(".repeat(5000)) fails :too_large
+  expect value("(".repeat(5000) + "1" + ")".repeat(5000)) fails :too_large
+  expect value(each("", "d+") + "(".repeat(5000)) fails :malformed
 }
 
 table Token | text: Str {

@@ -33,6 +33,11 @@ pub fn Row.is_measure(self) -> Bool {
   }
 }
 
+// An empty formula isn't malformed. It ends the one before it.
+pub fn Row.has_malformed_formula(self) -> Bool {
+  @kind is :formula and not @comment.is_empty() and not formula.is_well_formed(@comment)
+}
+
 fn is_for_later_rows(expression: Str) -> Bool {
   _ = formula.evaluate(expression, [none, none, none, none], 0) catch fault {
     return fault is :empty_variable or expression.is_empty()

@@ -78,6 +78,12 @@ test "a formula that can't be worked out gives way to the stated total, and neve
   expect outcome_of(one_item + `~M|R\A|||\\1\\\\3\a^0.5\2|`) == ["? cost ?", "1: error: {fault}"]
 }
 
+test "a well-formed formula with no figures is an error if it fails before it needs any" {
+  expect outcome_of(one_item + `~M|R\A|||3\1/0+a|`)
+    == ["? cost ?", "1: error: a formula for A can't be worked out, since it divides by zero"]
+  expect outcome_of(one_item + `~M|R\A|||3\a+1/0|`)[0] == "1.000 cost 100.00"
+}
+
 table Written     | text: Str       | is_malformed: Bool | needs_figures: Bool {
   assignment      | "A=4*2.5"       | true               | false
   remark          | "a deducir 2*3" | true               | false

@@ -2,6 +2,7 @@
 //
 // ~M | parent \ child | positions | total | kind \ comment \ count \ length \ width \ height \ … |
 import ./budget { Budget, Figure, Id }
+import ./formula { Fault }
 import ./measurement { Row, RowKind, Sheet }
 import ./problems { Problems }
 import ./reader { check_whole }
@@ -24,8 +25,11 @@ pub fn attach_all(edit budget: Budget, all: [Record], edit problems: Problems) {
     if record.letter is not "M" | "N" { continue }
 
     sheet = read_sheet(record, edit problems)
-    place = locate(edit budget, places, record, edit problems) else continue
-    attach(edit budget, place, sheet, adds: record.letter == "N", edit problems)
+    if locate(edit budget, places, record, edit problems) is some(place) {
+      attach(edit budget, place, sheet, adds: record.letter == "N", edit problems)
+    } else {
+      check_unused(sheet, edit problems)
+    }
   }
 }
 
@@ -113,7 +117,8 @@ fn attach(
 ) {
   if budget.concepts[place.parent].lines[place.at].concept is some(id)
       and budget.concepts[id].kind is :percentage(_) {
-    return problems.warn(sheet.source_line, "skipped the measurement of a percentage")
+    problems.warn(sheet.source_line, "skipped the measurement of a percentage")
+    return check_unused(sheet, edit problems)
   }
 
   edit line = budget.concepts[place.parent].lines[place.at]
@@ -125,9 +130,20 @@ fn attach(
     }
 
     problems.warn(sheet.source_line, "this record replaces an earlier measurement of {line.code}")
+    check_unused(earlier, edit problems)
   }
 
   line.sheet = sheet
+}
+
+// A malformed formula is always reported, and the audit only sees the sheets that are on a line.
+fn check_unused(sheet: Sheet, edit problems: Problems) {
+  for row in sheet.rows {
+    if row.has_malformed_formula() {
+      fault = "can't be worked out, since {Fault.malformed.reason}"
+      problems.warn(row.source_line, "a formula in a sheet that isn't used {fault}")
+    }
+  }
 }
 
 fn read_sheet(record: Record, edit problems: Problems) -> Sheet {
