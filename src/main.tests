@@ -280,6 +280,24 @@ test "a record that has lost its ~ is still left out, with a warning" with scena
   })
 }
 
+test "a file that's cut inside a date is billed as it stands, with a warning" with scenarios {
+  with_tool(() => {
+    write_file("job.bc3", "~C|R##||Job|\n~D|R|W\\1\\10\\|\n~C|W|m2|Wall|5|\n~C|A|u|Block|14|0101")
+    result = run_command("bill job.bc3")
+    expect result.stdout.lines() == [
+      "Bill of quantities for R: Job",
+      "",
+      "Summary",
+      "Code  Unit  Description  Quantity  Price  Amount",
+      "W     m2    Wall           10.000   5.00   50.00",
+      "            TOTAL                          50.00",
+    ]
+    expect result.exit_code == 0
+    expect result.stderr
+      == "job.bc3:4: warning: the file doesn't end with |, so it may be cut short\n"
+  })
+}
+
 test "a plate whose thickness rounds to zero weighs nothing, with a warning" with scenarios {
   with_tool(() => {
     result = bill_of([
