@@ -1,5 +1,5 @@
 import ./budget { Category, Kind }
-import ./helpers { budget_of, concept_in, number, outcome_of, problems_reading, shown }
+import ./helpers { budget_of, concept_in, lines_with, number, outcome_of, problems_reading, shown }
 import ./pricing
 
 fn child_codes(text: Str) -> List<Text> {
@@ -154,6 +154,41 @@ test "a cut after the fields that affect a price is harmless" {
     `~C|A|||12|~D|R|A|~T|A|Text|x`,
   )
   expect outcome_of("~C|R##|" + rest) == ["1.000 cost 12.00"]
+}
+
+// The messages that a file gets, even if it's then refused.
+fn messages_for(text: Str) -> List<Text> {
+  var problems = Problems()
+  _ = read(text, edit problems) catch Unreadable(fault) {
+    problems.error(fault.line, fault.message)
+    Budget {}
+  }
+
+  problems.messages()
+}
+
+// The last record begins on line 2, alone or after one that has its own message for breaking off.
+test "wherever a file is cut, its last record gets one message, unless it ends with |" {
+  record = each(
+    `~V|Owner|FIEBDC-3/2016|`,
+    `~K|2\2|10|3\2|1|`,
+    "~C|B|m2|\nWall|12.5|\n010126|0|",
+    "~D|A|A\\1\\\n25|A\\1|x|",
+    `~D|A||A\1|x|`,
+    `~Y|A|A\1\25|A\1|`,
+    `~T|A|Text|x|`,
+    "~M|R\\A|1|24|\n\\Side\\2\\12|Label|",
+    `~N|R\A|1|24|\Side\2\12|Label|`,
+    `~X|A|other|`,
+  )
+  (earlier, earlier_count) = each(("", 0), ("~T|A|Cut", 1))
+  ending = each("", "\n", " \t\r\n\r\n\x1a")
+  for size in 1..=record.size {
+    kept = record.first_bytes(size)
+    found = messages_for("~C|R##|~C|A|||5|~D|R|A|\n" + earlier + kept + ending)
+    expected = List.filled(earlier_count + if kept.trim().ends_with("|") { 0 } else { 1 }, 2)
+    expect lines_with(found, "breaks off") + lines_with(found, "may be cut short") == expected
+  }
 }
 
 test "whatever is skipped gets a warning" {
