@@ -25,6 +25,7 @@
 13. A quote changes no figure of the bill that doesn't depend on the quoted concept.
 14. A report that was made with quotes always lists them.
 15. A malformed formula is always reported, and never counts as nothing.
+16. A file that doesn't end with `|` never gives me a report without a message.
 
 ## Other rules
 - An empty factor or yield is 1. A percentage with no rate is an error, and so is a concept that's
@@ -59,6 +60,8 @@
 - Text after a record's last `|` is ignored. If it stands where a field that affects a price should
   be, the record counts as cut short, which is an error. The third field of a `~D` is such a field if
   its second is empty.
+- A whole file ends with `|`, apart from blanks, line ends and the DOS end mark. Any other gets a warning
+  at the line of its last `~`, unless that record already gets a message for breaking off.
 - A record that's cut just after a `|` counts as whole. An item that lost its lines that way takes its
   stated price, with no message.
 - A record that has lost its `~` is read as more fields of the one before it. Each line of the file

@@ -85,7 +85,8 @@ Dates, labels and currencies after the first are ignored. A certification or an 
 ## Limits
 - The format is implemented from memory. It hasn't been checked against the standard, or against other
   programs' files.
-- A file that's cut just after a `|` looks whole, so it may give a wrong total with no message.
+- A file that's cut just after a `|` looks whole, so it may give a wrong total with no message. One
+  that's cut anywhere else gets a warning or an error.
 - A closed pipe, as with `| head`, ends the program by its signal, SIGPIPE. A shell reports that as
   141, and not 3.
 - `resources` takes about as long as `bill`, unless fractions multiply through thousands of levels, so

@@ -150,7 +150,7 @@ fn read_sheet(record: Record, edit problems: Problems) -> Sheet {
   source_line = record.line
   stated = Figure.read(record.field(3), "measured total", edit problems)
   var rows = record.field(4).groups(6).map(group => read_row(group, edit problems))
-  if not check_whole(record, 4, edit problems) {
+  if not check_whole(record, edit problems) {
     rows.push(Row { kind: :unreadable, source_line })
   } else if stated is not :absent and not rows.any(row => row.is_measure()) {
     rows.push(Row { kind: :lump(stated), source_line })

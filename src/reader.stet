@@ -11,6 +11,7 @@ pub fn read(bytes: [u8], edit problems: Problems) -> Budget {
   text = records.with_lf_ends(decoded.text)
   warn_of_lost_tildes(text, edit problems)
   all = records.split(text)
+  warn_if_cut_short(text, all, edit problems)
   if not all.any(record => record.letter == "C") {
     fail Unreadable { line: 1, message: "this isn't a BC3 budget, since it has no ~C record" }
   }
@@ -53,6 +54,13 @@ fn warn_of_lost_tildes(text: Str, edit problems: Problems) {
   }
 }
 
+// Even if the last record has lost nothing that matters, the ones after it may have been lost.
+fn warn_if_cut_short(text: Str, all: [Record], edit problems: Problems) {
+  line = records.unclosed_line(text) else return
+  if all.last() is some(last) and last.breaks_off() { return }
+  problems.warn(line, "the file doesn't end with |, so it may be cut short")
+}
+
 // A price book can have thousands of records of one kind, so each kind gets a single warning.
 fn warn_of_skipped(all: [Record], edit problems: Problems) {
   var skipped = Map<Text, List<Int>>()
@@ -81,9 +89,9 @@ fn warn_of_skipped(all: [Record], edit problems: Problems) {
   }
 }
 
-// Reports a record that breaks off within the `count` fields that are read from it.
-pub fn check_whole(record: Record, count: Size, edit problems: Problems) -> Bool {
-  if not record.is_cut_within(count) { return true }
+// Reports a record that breaks off within the fields that matter.
+pub fn check_whole(record: Record, edit problems: Problems) -> Bool {
+  if not record.breaks_off() { return true }
   problems.error(record.line, "the ~{record.letter} record breaks off without a closing |")
   false
 }
@@ -102,7 +110,7 @@ fn check_purpose(record: Record, edit problems: Problems) {
 
 // ~C | code \ synonyms | unit | summary | prices | dates | type |
 fn define(edit budget: Budget, record: Record, edit problems: Problems) {
-  is_whole = check_whole(record, 4, edit problems)
+  is_whole = check_whole(record, edit problems)
   codes = record.field(1).subfields().filter(code => not code.text.is_empty())
   code = codes.first()?.text else return problems.error(record.line, "the ~C record has no code")
   id = find_or_add(edit budget, code, record.line, edit problems)
@@ -145,7 +153,7 @@ fn update(edit text: Text, field: Field) {
 // ~T | code | text |
 fn describe(edit budget: Budget, record: Record, edit problems: Problems) {
   code = record.field(1).text
-  if record.is_cut_within(2) {
+  if record.breaks_off() {
     problems.warn(record.line, "skipped a ~T record that breaks off without a closing |")
   } else if budget.find(code) is some(id) {
     update(edit budget.concepts[id].description, record.field(2))
@@ -156,9 +164,7 @@ fn describe(edit budget: Budget, record: Record, edit problems: Problems) {
 
 // ~D | parent | child \ factor \ yield \ … |, which replaces the parent's lines. ~Y adds to them.
 fn decompose(edit budget: Budget, record: Record, edit problems: Problems) {
-  // The third field matters if it's the only one with lines.
-  needed_fields: Size = if record.field(2).groups(3).is_empty() { 3 } else { 2 }
-  var is_whole = check_whole(record, needed_fields, edit problems)
+  var is_whole = check_whole(record, edit problems)
   code = record.field(1).text
   id = budget.find(code) else return problems.error(
     record.line,

@@ -57,9 +57,11 @@ test "a concept's type is in the sixth field, and a later ~C that fills it updat
   expect concept_in(budget_of(records), "A").category == category
 }
 
+const may_be_cut = "1: warning: the file doesn't end with |, so it may be cut short"
+
 test "a ~C that's cut in its type keeps its price, and has no type" {
   text = `~C|R##|~D|R|A|~C|A|||5||1`
-  expect outcome_of(text) == ["1.000 cost 5.00"]
+  expect outcome_of(text) == ["1.000 cost 5.00", may_be_cut]
   expect concept_in(budget_of(text), "A").category == :other
 }
 
@@ -145,7 +147,7 @@ test "a decomposition that's only in the third field, and is cut there, leaves n
     == ["1.000 cost ?", "1: error: the ~D record breaks off without a closing |"]
 }
 
-test "a cut after the fields that affect a price is harmless" {
+test "a cut after the fields that affect a price changes no figure" {
   rest = each(
     `~D|R|A|~C|A|u|Wall|12|0101`,
     `~C|A|||12|~D|R|A|x`,
@@ -153,7 +155,8 @@ test "a cut after the fields that affect a price is harmless" {
     `~C|A|||12|~D|R|A|~K||||x`,
     `~C|A|||12|~D|R|A|~T|A|Text|x`,
   )
-  expect outcome_of("~C|R##|" + rest) == ["1.000 cost 12.00"]
+  expect outcome_of("~C|R##|" + rest) == ["1.000 cost 12.00", may_be_cut]
+  expect outcome_of("~C|R##|" + rest + "~C|B|") == ["1.000 cost 12.00"]
 }
 
 // The messages that a file gets, even if it's then refused.
@@ -181,7 +184,7 @@ test "wherever a file is cut, its last record gets one message, unless it ends w
     `~N|R\A|1|24|\Side\2\12|Label|`,
     `~X|A|other|`,
   )
-  (earlier, earlier_count) = each(("", 0), ("~T|A|Cut", 1))
+  (earlier, earlier_count) = each(("", 0), ("~C|E|Cut", 1))
   ending = each("", "\n", " \t\r\n\r\n\x1a")
   for size in 1..=record.size {
     kept = record.first_bytes(size)
@@ -284,9 +287,7 @@ test "CR, LF and CR LF each end one line, wherever they are" (gaps: [List<LineEn
 
 // The lines that are warned of as records with no ~, even if the file is then refused.
 fn lines_that_lost_tilde(text: Str) -> List<Text> {
-  var problems = Problems()
-  _ = read(text, edit problems) catch Unreadable(_) { Budget {} }
-  problems.messages()
+  messages_for(text)
     .filter(message => message.ends_with("lost its ~"))
     .map(message => "{message.cut_text(": warning: ").0}")
 }

@@ -53,7 +53,25 @@ pub fn Record.field(self, number: Size) -> Field {
 pub fn text_at(subfields: [Field], index: Size) -> Str { subfields.get(index)?.text else "" }
 
 // Whether the record breaks off in the middle of one of its first `count` fields.
-pub fn Record.is_cut_within(self, count: Size) -> Bool { @has_tail and @fields.size <= count }
+fn Record.is_cut_within(self, count: Size) -> Bool { @has_tail and @fields.size <= count }
+
+// Whether the record breaks off within the fields that matter. Its reader has to report that.
+pub fn Record.breaks_off(self) -> Bool {
+  @has_tail and match @letter {
+    "T" => @is_cut_within(2)
+    "K" => @is_cut_within(3)
+    "C" | "M" | "N" => @is_cut_within(4)
+    // The third field matters if it's the only one with lines.
+    "D" | "Y" => @is_cut_within(if @field(2).groups(3).is_empty() { 3 } else { 2 })
+    else => false
+  }
+}
+
+// The line of a file's last `~`, unless the file ends with `|`, as a whole one does.
+pub fn unclosed_line(text: Str) -> Int? {
+  if text.trim_chars(blanks).ends_with("|") { return none }
+  text[..try text.find_last('~')].count("\n") + 1
+}
 
 // CR, LF and CR LF each end one line. After this, nothing can depend on which a file uses.
 pub fn with_lf_ends(text: Str) -> Text { text.replace("\r\n", "\n").replace("\r", "\n") }

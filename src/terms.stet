@@ -35,7 +35,7 @@ pub data Terms {
 
 // Every figure depends on this record, so any fault in it makes the file unreadable.
 pub fn read(record: Record) -> Terms {
-  if record.is_cut_within(3) {
+  if record.breaks_off() {
     fail Unreadable { line: record.line, message: "the ~K record breaks off without a closing |" }
   }
 
