@@ -255,6 +255,31 @@ test "an item that's taken for a percentage keeps its figures, with a warning" w
   })
 }
 
+test "a % that's only in a synonym makes no percentage, and gets a warning" with scenarios {
+  with_tool(() => {
+    result = bill_of([
+      `~C|R##||Job|`,
+      `~C|W|m2|Wall|`,
+      `~C|A|u|Block|100|`,
+      `~C|AUX\%AUX|%|Tools|3|`,
+      `~D|R|W\1\1\|`,
+      `~D|W|A\1\1\%AUX\1\0.03\|`,
+    ])
+    expect result.exit_code == 0
+    expect result.stdout.lines() == [
+      "Bill of quantities for R: Job",
+      "",
+      "Summary",
+      "Code  Unit  Description  Quantity   Price  Amount",
+      "W     m2    Wall            1.000  100.09  100.09",
+      "            TOTAL                          100.09",
+    ]
+    expect result.stderr
+      == "job.bc3:4: warning: the synonym %AUX doesn't make AUX a percentage, "
+        + "since only the main code decides that\n"
+  })
+}
+
 const nine_walls: List<Str> = [
   "Bill of quantities for R: Job",
   "",
