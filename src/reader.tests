@@ -25,6 +25,39 @@ test "a synonym stands for the main code" {
     == ["1: error: the synonym A already names another concept"]
 }
 
+table Name  | text: Str | has_sign: Bool {
+  plain     | "A"       | false
+  other     | "B"       | false
+  chapter   | "A#"      | false
+  root      | "B##"     | false
+  percent   | "%X"      | true
+  ampersand | "M&O"     | true
+  marked    | "M&O#"    | true
+}
+
+// Each record is a code and two synonyms, on two lines. Later ones may update earlier ones.
+test "each synonym that only looks like a percentage is warned of" (drawn: List<[Name; 3]>) {
+  var text = "~C|Z|", expected = List<Text>()
+  for [code, first, second] in drawn {
+    text.add("\n~C|{code.text}\\\n{first.text}\\{second.text}|")
+  }
+
+  budget = budget_of(text)
+  for at, names in drawn {
+    concept = concept_in(budget, names[0].text)
+    for synonym in names[1..] {
+      if synonym.has_sign
+          and concept.kind is :cost
+          and concept_in(budget, synonym.text) == concept {
+        expected.push("{2 * at + 2}: warning: the synonym {synonym.text}")
+      }
+    }
+  }
+
+  warned = problems_reading(text).filter(message => message.contains("warning: the synonym"))
+  expect warned.map(message => "{message.cut_text(" doesn't make").0}") == expected
+}
+
 test "a later ~C changes only the fields that it fills" {
   text = "~C|A#|m|Wall|5|\n~C|A|NUL||6|"
   wall = concept_in(budget_of(text), "A")
