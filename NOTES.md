@@ -44,6 +44,9 @@
 - A number has digits, a sign and a point. One with a comma or an exponent is an error.
 - Codes are case-sensitive. A mask is compared with a concept's main code, even on a line that uses a
   synonym. A code that ends with `#` is a chapter, even if it has `%` or `&` in it.
+- Each synonym with `%` or `&` gets a warning at each `~C` that gives it, unless its concept is a
+  percentage, a chapter or the root, even by a later `~C`. One that names another concept only gets its
+  error.
 - A percentage that covers no line, and a line's price or quantity that rounds to zero, get a warning.
   So does each measured row in which a count or a dimension that isn't 0 rounds to 0. A row's result
   or a sheet's total that rounds to zero doesn't.

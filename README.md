@@ -36,9 +36,10 @@ record's third field prevails over its first.
 | An item's price in a chapter | DUO | DC | 2 |
 | Quantity × price in a chapter | DC | DM | 2 |
 
-A code with `%` or `&` is a percentage, and its yield is its rate (0.03 for 3%). It covers the earlier
-lines of its decomposition whose codes begin with what's before that sign, including other
-percentages. So `MO%AUX` covers `MOOF`, and `%AUX` covers everything above it.
+A concept whose main code has `%` or `&` is a percentage, and its yield is its rate (0.03 for 3%). It
+covers the earlier lines of its decomposition whose codes begin with what's before that sign, including
+other percentages. So `MO%AUX` covers `MOOF`, and `%AUX` covers everything above it. The main code alone
+decides: `~C|AUX\%AUX|` is an ordinary part, even on a line that calls it `%AUX`, and gets a warning.
 
 A decomposition prevails over a stated price, and measurements over a stated quantity, with a warning
 where they differ. The indirect costs of `~K` are added to each item of a chapter. An item that contains

@@ -92,12 +92,14 @@ pub fn Figure.number(self) -> Number? {
 // The # that marks a chapter, and the ## that marks the root, are optional in a reference.
 pub fn without_marks(code: Str) -> Str { code.trim_suffix("#").trim_suffix("#") }
 
+// % and & are priced alike. They differ only in lists of materials.
+pub fn find_percent_sign(code: Str) -> Size? { code.find_in(ascii_set("%&")) }
+
 pub fn kind_of(code: Str) -> Kind {
   if code.ends_with("##") { return :root }
   if code.ends_with("#") { return :chapter }
 
-  // % and & are priced alike. They differ only in lists of materials.
-  sign = code.find_in(ascii_set("%&")) else return :cost
+  sign = find_percent_sign(code) else return :cost
   :percentage(code[..sign])
 }
 

@@ -1,5 +1,7 @@
 // Builds a Budget from a file's records, which may come in any order.
-import ./budget { Budget, Concept, Figure, Id, Line, category_of, kind_of, without_marks }
+import ./budget {
+  Budget, Concept, Figure, Id, Line, category_of, find_percent_sign, kind_of, without_marks,
+}
 import ./encoding
 import ./measurement_reader
 import ./problems { Problems, Unreadable }
@@ -29,6 +31,7 @@ pub fn read(bytes: [u8], edit problems: Problems) -> Budget {
   }
 
   for record in all {
+    if record.letter == "C" { check_synonyms(budget, record, edit problems) }
     if record.letter is "D" | "Y" { decompose(edit budget, record, edit problems) }
     if record.letter == "T" { describe(edit budget, record, edit problems) }
   }
@@ -111,7 +114,7 @@ fn check_purpose(record: Record, edit problems: Problems) {
 // ~C | code \ synonyms | unit | summary | prices | dates | type |
 fn define(edit budget: Budget, record: Record, edit problems: Problems) {
   is_whole = check_whole(record, edit problems)
-  codes = record.field(1).subfields().filter(code => not code.text.is_empty())
+  codes = codes_in(record)
   code = codes.first()?.text else return problems.error(record.line, "the ~C record has no code")
   id = find_or_add(edit budget, code, record.line, edit problems)
   for synonym in codes[1..] {
@@ -129,6 +132,27 @@ fn define(edit budget: Budget, record: Record, edit problems: Problems) {
     concept.price = :invalid
   } else if record.field(4).subfields().first() is some(price) and not price.text.is_empty() {
     concept.price = Figure.read(price, "price", edit problems)
+  }
+}
+
+fn codes_in(record: Record) -> List<Field> {
+  record.field(1).subfields().filter(code => not code.text.is_empty())
+}
+
+// This waits until every ~C has been read, since a later one may make the concept a chapter.
+fn check_synonyms(budget: Budget, record: Record, edit problems: Problems) {
+  if find_percent_sign(record.field(1).text) is none { return }
+
+  codes = codes_in(record)
+  id = budget.find(codes[0].text) else panic("the record has defined it")
+  concept = budget.concepts[id]
+  if concept.kind is not :cost { return }
+
+  for synonym in codes[1..] {
+    if find_percent_sign(synonym.text) is not none and budget.find(synonym.text) == id {
+      fault = "the synonym {synonym.text} doesn't make {concept.code} a percentage"
+      problems.warn(record.line, "{fault}, since only the main code decides that")
+    }
   }
 }
 
