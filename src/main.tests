@@ -230,6 +230,22 @@ test "a ~K with 13 precisions and then € is used" with scenarios {
   })
 }
 
+test "a ~K with one count too many stops every report" with scenarios {
+  with_tool(() => {
+    file: List<Text> = [
+      `~K|\2\2\2\3\2\2\2\2\EUR\|`,
+      `~C|R##||Job|`,
+      `~C|W|t|Steel|1000|`,
+      `~D|R|W\1\0.125\|`,
+    ]
+    command = each("bill job.bc3", "expand job.bc3 W", "measure job.bc3 W", "resources job.bc3")
+    expect run_on(file, command) == CommandResult {
+      exit_code: 1,
+      stderr: "job.bc3:1: error: ~K has \"2\" where a currency should be, after 8 precisions\n",
+    }
+  })
+}
+
 test "an item that's taken for a percentage keeps its figures, with a warning" with scenarios {
   with_tool(() => {
     result = bill_of([
