@@ -86,6 +86,35 @@ test "a malformed count is refused wherever it is, and isn't taken for a currenc
   expect with_third_field(given + ["EUR"]) fails Unreadable { .. }
 }
 
+test "a digit where the first currency belongs is refused, whatever is around it" {
+  (start, size, end) = each(
+    ("~K|", 8, "|"),
+    ("~K|", 8, `||3\2\\3\3\\2\2\2\2\2\2\2\2\EUR|`),
+    ("~K|||", 14, "|"),
+    (`~K|2\2\2\3\2\2\2\2\EUR||`, 14, "|"),
+  )
+  given: List<Text> = each(counts(size), List.filled(size, ""))
+  (currency, is_fault) = each(
+    ("2", true),
+    ("-2", true),
+    ("0", true),
+    ("2.5", true),
+    ("100", true),
+    ("2EUR", true),
+    ("€2", true),
+    ("", false),
+    ("EUR", false),
+    ("?", false),
+  )
+  following = each("", `\`, `\EUR\`, `\2\2\2`, `\2\2\2\2\2\2\2\2\7`)
+  record = "{start}{given.join("\\")}\\\n{currency}{following}{end}"
+  if is_fault {
+    expect terms_of(record) fails Unreadable { line: 2, .. }
+  } else {
+    expect terms_of(record).precision == terms_of(start + given.join("\\") + end).precision
+  }
+}
+
 test "indirect costs are read, and other markups are noticed" {
   expect terms_of(`~K||3.5\0\0|`).indirect_percent.text() == "3.5"
   expect not terms_of(`~K||3.5\0\0|`).has_markups and terms_of(`~K||\13\6\\21|`).has_markups
