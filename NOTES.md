@@ -74,6 +74,8 @@
 - The currency in the third field of `~K` may follow 12, 13 or 14 precisions, and the missing ones
   count as empty. It's the last subfield in those places that has a letter or a currency sign, and no
   digit. Any malformed count before it, such as `2.5` or `2x`, is a fault.
+- Text with a digit where the first currency belongs is a fault in `~K`. That's after 8 precisions in the
+  first field, and after 14 in the third, unless its currency came sooner. The currency may be empty.
 - A bill needs exactly one root (`##`), and warns of any chapter that it doesn't reach. So does
   `resources` without a chapter. The other commands need no root, so they work on price books.
 - A chapter or a part that's used twice is counted each time, and its table is printed once.

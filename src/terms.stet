@@ -77,11 +77,18 @@ fn Group.at(self, index: Size) -> Places? { try @places.get(index) }
 // Reads the first currency's group, which has `size` precisions and then the currency.
 fn read_group(field: Field, size: Size) -> Group {
   subfields = field.subfields()
+  places = subfields.first_items(size).map(subfield => read_places(subfield))
   currency = text_at(subfields, size)
-  Group {
-    places: subfields.first_items(size).map(subfield => read_places(subfield)),
-    currency: if currency.is_empty() { none } else { currency },
+
+  // It's likely to be a count too many, and then the others may be out of step.
+  if has_digit(currency) {
+    fail Unreadable {
+      line: subfields[size].line,
+      message: "~K has \"{currency}\" where a currency should be, after {size} precisions",
+    }
   }
+
+  Group { places, currency: if currency.is_empty() { none } else { currency } }
 }
 
 // The third field may lack its last one or two precisions, so that the currency comes sooner. The
@@ -97,9 +104,11 @@ fn third_field_size(field: Field) -> Size {
 
 // Such as EUR, Pts., US$ or €, but not a mistyped count such as 2x.
 fn is_currency(text: Str) -> Bool {
-  not text.bytes.any(byte => byte.is_digit())
+  not has_digit(text)
     and text.chars.any(c => unicode.is_letter(c) or unicode.category(c) is :currency_symbol)
 }
+
+fn has_digit(text: Str) -> Bool { text.bytes.any(byte => byte.is_digit()) }
 
 // A negative count means "at most", which rounds in the same way.
 fn read_places(field: Field) -> Places? {
