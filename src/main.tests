@@ -246,6 +246,31 @@ test "a ~K with one count too many stops every report" with scenarios {
   })
 }
 
+test "an item's stated price is checked against the price that it's billed at" with scenarios {
+  with_tool(() => {
+    stated = each("10.45", "20")
+    result = bill_of([
+      `~K|||3\2\\3\3\\2\2\2\2\2\2\2\0\EUR\|`,
+      `~C|R##||Job|`,
+      "~C|W|m2|Wall|{stated}|",
+      `~C|A|u|Block|9.55|`,
+      `~D|R|W\1\1\|`,
+      `~D|W|A\1\1\|`,
+    ])
+    expect result.exit_code == 0
+    expect result.stdout.lines() == [
+      "Bill of quantities for R: Job",
+      "",
+      "Summary",
+      "Code  Unit  Description  Quantity  Price  Amount",
+      "W     m2    Wall            1.000   9.55    9.55",
+      "            TOTAL (EUR)                     9.55",
+    ]
+    expect result.stderr
+      == "job.bc3:3: warning: W states a price of {stated}, but its lines give 9.55, which is used\n"
+  })
+}
+
 test "an item that's taken for a percentage keeps its figures, with a warning" with scenarios {
   with_tool(() => {
     result = bill_of([
