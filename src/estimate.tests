@@ -359,6 +359,41 @@ fn Job.footing(self, code: Code) -> List<Text> {
   rows + ["Price in a chapter {@price_text(code, true)}"]
 }
 
+// As an ingredient, and in a chapter without and with indirect costs. Each has its decimals.
+fn Job.possible_prices(self, code: Code) -> List<(Integer, Int)> {
+  cost = @cost(code, []) else return []
+  direct_places = if code.is_chapter() { @stages().dm } else { @direct_places(code) }
+  [
+    (@price(code, false, []) else panic("it has a cost"), @price_places(code, false)),
+    (round(cost, direct_places), direct_places),
+    (@price(code, true, []) else panic("it has a cost"), @price_places(code, true)),
+  ]
+}
+
+fn Job.stated_price_warnings(self) -> List<Text> {
+  if @quotes.any(quote => quote is not none) { return [] }
+
+  var warnings = List<Text>()
+  for code in Code.all[..6] {
+    stated = @prices[Int(code)]
+    var taken = @possible_prices(code)
+    if stated == 0 or @lines_of(code).is_empty() or taken.is_empty() { continue }
+
+    users = @lines.filter(line => line.child == code).map(line => Code.all[line.parent])
+    if not users.is_empty() {
+      if users.all(user => user.is_chapter()) { _ = taken.remove(0) }
+      if not users.any(user => user.is_chapter()) { taken.truncate(1) }
+    }
+
+    if taken.any(((price, places)) => round(millionths(stated), places) == price) { continue }
+    used = modeled(taken[0].0, taken[0].1)
+    fault = "{code.text} states a price of {written(stated)}, but its lines give {used}"
+    warnings.push("1: warning: {fault}, which is used")
+  }
+
+  warnings
+}
+
 // A route down to a line, and the quantity that it needs of the line's parent. That's a product of
 // up to four quantities, so it's counted in 10^-24ths.
 data Route { parents: Integer, last: PricedLine }
@@ -554,6 +589,29 @@ test "any mix of quotes is rounded as stated prices are, even where they replace
   expect_as_modeled(Job { ..job, quotes })
 }
 
+// The mix is an item, an ingredient, both or neither. It states each price that it could take, and
+// one that's a little off.
+test "a stated price is checked against the prices that its uses take" {
+  (duo, di, dec) = (each(0, 2, 3), each(1, 3), each(0, 2, 4))
+  var job = awkward_job(:third([3, 2, 0, 3, 3, 0, duo, di, 2, 2, 2, 2, 2, dec]))
+  if each(false, true) { job.lines.retain(line => line.child != :mix) }
+  if each(false, true) { job.lines.push(plain_use(:chapter, :mix, 10_000)) }
+
+  for (price, _) in job.possible_prices(:mix) {
+    for offset in [0, 30] {
+      stated = divided(price, 100).to_int() else panic("it's small")
+      job.prices[Int(Code.mix)] = Stated(stated + offset)
+      var problems = Problems()
+      _ = Estimate.read(job.file(), edit problems)
+      expect stated_price_warnings(problems) == job.stated_price_warnings()
+    }
+  }
+}
+
+fn stated_price_warnings(problems: Problems) -> List<Text> {
+  problems.messages().filter(message => message.contains("states a price"))
+}
+
 // In a generated job, a chapter inside an item nearly always closes a cycle too.
 test "the reports on an item that contains a chapter agree with the model" {
   lines: List<Use> = [
@@ -565,12 +623,14 @@ test "the reports on an item that contains a chapter agree with the model" {
   expect_as_modeled(Job { ..awkward_job(:first([2; 8])), lines })
 }
 
-// Compares each concept's price, the whole bill, and the whole of each expansion and resource list.
+// Compares each concept's price, the warnings of stated prices, the whole bill, and the whole of
+// each expansion and resource list.
 fn expect_as_modeled(job: Job) {
   var problems = Problems()
   estimate = Estimate.read(job.file(), edit problems, job.typed_quotes())
   defined = Code.all[..6]
   expect problems.has_errors() == defined.any(code => job.unquoted().cost(code, []) is none)
+  expect stated_price_warnings(problems) == job.stated_price_warnings()
   expect rows_of(bill.text(estimate, edit problems)) == job.bill()
 
   for code in defined {
