@@ -38,8 +38,10 @@
   item. Unless it's quoted, it has no price, and nor has whatever depends on it. The chapter keeps its
   own total.
 - A chapter with no lines takes its stated price, with a warning unless that's 0.
-- A stated price of 0 isn't compared with its decomposition. Any other may agree with or without
-  indirect costs.
+- A stated price of 0 isn't compared with its decomposition. Any other has to agree, at that price's
+  decimals, with a price that the concept takes where it's used: as an ingredient, or in a chapter, with
+  or without indirect costs. If nothing uses it, any of those will do. The warning gives the
+  ingredient's price or, if only chapters use the concept, its direct cost, as `expand` shows it.
 - CR, LF and CR LF each end one line, and a file may mix them.
 - A number has digits, a sign and a point. One with a comma or an exponent is an error.
 - Codes are case-sensitive. A mask is compared with a concept's main code, even on a line that uses a

@@ -1,13 +1,13 @@
 // Explains why concepts have no price, and warns of prices that look wrong.
 import graph { Graph }
 import ./breakdown { Breakdown, covers }
-import ./budget { Budget, Concept, Id, Line }
+import ./budget { Budget, Concept, Id, Line, Roles }
 import ./formula
 import ./measurement { Row, Sheet, Tally }
 import ./number { Number }
 import ./pricing
 import ./problems { Problems }
-import ./terms { Precision }
+import ./terms { Precision, Terms }
 
 // A quote doesn't mend the file, so the lines that it replaces are checked too.
 pub fn check(
@@ -18,8 +18,9 @@ pub fn check(
 ) {
   dependencies = dependencies_in(budget)
   report_cycles(budget, dependencies, edit problems)
+  roles = budget.roles()
   for id, concept in budget.concepts {
-    check_stated_price(budget, concept, costs[id], has_quotes, edit problems)
+    check_stated_price(budget, concept, roles[id], costs[id], has_quotes, edit problems)
     check_lines(budget, costs, concept, costs[id], edit problems)
     if not concept.replaced_lines.is_empty() {
       unquoted = Concept { ..concept, lines: concept.replaced_lines, replaced_lines: [] }
@@ -71,6 +72,7 @@ fn path_text(budget: Budget, dependencies: Graph, from: Id, to: Id) -> Text {
 fn check_stated_price(
   budget: Budget,
   concept: Concept,
+  roles: Roles,
   cost: Breakdown,
   has_quotes: Bool,
   edit problems: Problems,
@@ -92,19 +94,28 @@ fn check_stated_price(
 
   if has_quotes { return }  // They put the file's stated prices out of date.
 
-  // Programs differ on whether a stated price includes indirect costs.
-  as_part = pricing.unit_price(concept, total, false, budget.terms)
-  as_item = pricing.item_price(concept, total, budget.terms)
-  if agrees(stated, as_part) { return }
-  if not concept.is_chapter()
-      and (agrees(stated, as_item.direct) or agrees(stated, as_item.price)) {
-    return
-  }
+  taken = prices_taken(concept, roles, total, budget.terms)
+  if taken.any(price => agrees(stated, price)) { return }
 
   problems.warn(
     concept.source_line,
-    "{concept.code} states a price of {stated.text()}, but its lines give {as_part.text()}, which is used",
+    "{concept.code} states a price of {stated.text()}, but its lines give {taken[0].text()}, which is used",
   )
+}
+
+// The prices that a concept takes where it's used, or could take if nothing uses it. The first is
+// the one that a warning gives.
+fn prices_taken(concept: Concept, roles: Roles, total: Number, terms: Terms) -> List<Number> {
+  as_part = pricing.unit_price(concept, total, false, terms)
+  if concept.is_chapter() { return [as_part] }
+
+  // Programs differ on whether a stated price includes indirect costs.
+  as_item = pricing.item_price(concept, total, terms)
+  match (roles.is_ingredient, roles.is_item) {
+    (true, false) => [as_part]
+    (false, true) => [as_item.direct, as_item.price]
+    else => [as_part, as_item.direct, as_item.price]
+  }
 }
 
 fn agrees(stated: Number, computed: Number) -> Bool { stated.rounded(computed.places) == computed }

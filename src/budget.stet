@@ -110,6 +110,21 @@ pub fn Budget.is_chapter_in_item(self, parent: Concept, line: Line) -> Bool {
   not parent.is_chapter() and line.concept is some(id) and @concepts[id].is_chapter()
 }
 
+// Whether a concept is an item of some chapter, and whether it's an ingredient of something else.
+pub data Roles { is_item: Bool = false, is_ingredient: Bool = false }
+
+pub fn Budget.roles(self) -> List<Roles> {
+  var roles = List.filled(@concepts.size, Roles {})
+  for parent in @concepts {
+    for line in parent.lines_in_file() {
+      id = line.concept else continue
+      if parent.is_chapter() { roles[id].is_item = true } else { roles[id].is_ingredient = true }
+    }
+  }
+
+  roles
+}
+
 pub fn Budget.find(self, code: Str) -> Id? { try @ids.get(without_marks(code)) }
 
 // The code that stands for a synonym. One that isn't defined just loses its marks.

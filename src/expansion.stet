@@ -2,7 +2,7 @@
 // from others. Tables follow each other and don't nest, so any depth fits the page, and a shared
 // part appears once.
 import ./audit
-import ./budget { Budget, Concept, Id }
+import ./budget { Concept, Id, Roles }
 import ./estimate { Estimate }
 import ./layout { Table, figure, heading, lines_table, paragraph }
 import ./number { Number }
@@ -17,28 +17,13 @@ pub fn text(estimate: Estimate, start: Id, edit problems: Problems) -> Text {
   }
 
   audit.require_price(budget.concepts[start], edit problems)
-  roles = roles_in(budget)
+  roles = budget.roles()
   estimate.outline(start, needs_table).map(id => section(estimate, id, roles[id])).join("\n")
 }
 
 // An item with no lines still has indirect costs to explain.
 fn needs_table(parent: Concept, part: Concept) -> Bool {
   part.kind is not :percentage(_) and (parent.is_chapter() or not part.lines.is_empty())
-}
-
-// Whether a concept is an item of some chapter, and whether it's an ingredient of something else.
-data Roles { is_item: Bool = false, is_ingredient: Bool = false }
-
-fn roles_in(budget: Budget) -> List<Roles> {
-  var roles = List.filled(budget.concepts.size, Roles {})
-  for parent in budget.concepts {
-    for line in parent.lines_in_file() {
-      id = line.concept else continue
-      if parent.is_chapter() { roles[id].is_item = true } else { roles[id].is_ingredient = true }
-    }
-  }
-
-  roles
 }
 
 fn section(estimate: Estimate, id: Id, roles: Roles) -> Text {
