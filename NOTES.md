@@ -1,9 +1,11 @@
 # Notes
 
 ## Open questions
-- Should a quote price an item whose own lines have a missing or circular reference? It does now. The
-  quote takes the place of those lines, so no figure depends on the fault, and rule 4 is taken to allow
-  it. The fault is still reported at its line, and the exit code is still 1.
+- Should `1/0+a`, on a row with no figures, count as nothing? It's well formed and uses `a`, but it was
+  an error before, and only a malformed formula was to change a figure or the exit code. So it still is.
+- Should an item's stated price also agree with its direct cost as rounded to an item's decimals? It
+  doesn't now. If `~K` gives a sum 3 decimals and an item 2, and has indirect costs, an item that states
+  9.55 gets a warning that its lines give 9.554.
 
 ## Rules that must always hold
 1. My figures are exact. Nothing is lost but by rounding to the decimals that my file declares, and
@@ -11,7 +13,9 @@
 2. The total of a chapter or a decomposition is the sum of the amounts printed above it.
 3. A percentage takes its share of the earlier lines that it covers, and of no others.
 4. A missing or circular reference is never priced, as zero or as anything else, and nor is whatever
-   depends on it. I'm told which line of the file is at fault.
+   depends on it. But a quote prices an item whose own lines have the fault, and whatever reaches the
+   fault only through that item. Either way, I'm told which line of the file is at fault, and the exit
+   code is 1.
 5. When I expand a price, I see the same figures that the bill used.
 6. I'm told about every kind of record that was skipped.
 7. No work takes indirect costs twice.
