@@ -68,8 +68,9 @@ percentage, or if its concept already has one.
 
 ## What it reads
 `~V` (for the character set: ANSI, 850 or 437, and UTF-8 is recognized), `~K`, `~C`, `~T`, `~D`, `~Y`,
-`~M` and `~N`. Formulas may use `+ - * / ^`, parentheses, `a` to `d` and `p`. NOTES.md has the finer
-rules, and says which odd figures and lines get a warning.
+`~M` and `~N`. Formulas may use `+ - * / ^`, parentheses, `a` to `d` and `p`. A malformed one, such as
+`A=4*2.5`, is an error, or a warning if its sheet states a total, which is then used. NOTES.md has the
+finer rules, and says which odd figures and lines get a warning.
 
 Left out, with a warning:
 - Every other record, such as parametric concepts (`~P`), changes of code (`~B`), specifications and
@@ -116,6 +117,8 @@ Proved about prices:
   added even if the file's own prices or percentages already include indirect costs.
 - A measured total is the sum of its rows' results, without the subtotals, rounded once. If a formula
   can't be worked out, the stated total is used. If a row can't be read, there's no total.
+- A sheet with a malformed formula has its stated total or none, so the formula never counts as nothing.
+  Telling which formulas are malformed, and reporting them, are only tested.
 
 Proved about faults:
 - A concept has no total just when it, or something that it depends on:
@@ -154,7 +157,7 @@ Also only tested:
 - Reading a quote from the command line, and that every report ends with its quotes.
 - That the reports print the figures that were worked out, each in its right place.
 
-An independent model writes out the bill, every expansion and every list of resources, row by row, for
-generated budgets and for a fixed one at many mixes of precision, with and without quotes. A script runs
-50,000 items, the same with 10,000 quotes, 100,000 levels of nesting and 20,000 levels of shared parts,
-each in about a second.
+An independent model writes out the bill, every expansion and every list of resources, row by row, and
+the warnings of stated prices. It does so for generated budgets and for a fixed one at many mixes of
+precision, with and without quotes. A script runs 50,000 items, the same with 10,000 quotes, 100,000
+levels of nesting and 20,000 levels of shared parts, each in about a second.

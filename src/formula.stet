@@ -20,6 +20,8 @@ const number_bytes = ascii_set("0123456789.")
 
 // `variables` has the values of a, b, c and d.
 pub fn evaluate(formula: Str, variables: [Number?], places: Size) -> Number fails Fault {
+  claim if succeeds { is_well_formed(formula) }
+
   // This comes first, since working a formula out stops at its first fault, of whatever kind.
   if not is_well_formed(formula) { fail Fault.malformed }
 

@@ -27,7 +27,7 @@ pub fn Row.is_measure(self) -> Bool {
   has_figures = @figures.any(figure => figure is not :absent)
   match @kind {
     :plain => has_figures
-    :formula => has_figures or not is_for_later_rows(@comment)
+    :formula => has_figures or @has_malformed_formula() or not is_for_later_rows(@comment)
     :subtotal | :running_total => false
     :lump(_) | :unreadable => true
   }
@@ -56,11 +56,17 @@ pub fn Sheet.tally(self, precision: Precision) -> Tally {
   claim result.outcomes.size == @rows.size
   claim exact(result.total) == exact_total(result.outcomes, @stated, precision)
 
+  // A malformed formula never counts as nothing, or as any other figure.
+  claim if any row in @rows { row.has_malformed_formula() } {
+    result.total is none or exact(result.total) == stated_total(@stated, precision)
+  }
+
   zero = Number.zero(precision.partial)
   var outcomes = List<Outcome>(), running: Number? = zero, section: Number? = zero
   var expression: Str = ""
-  for row in @rows {
+  for at, row in @rows {
     invariant exact(running) == exact_sum(outcomes, precision.partial)
+    invariant if any done in @rows[..at] { done.has_malformed_formula() } { running is none }
 
     if row.kind is :formula { expression = row.comment }
     if row.is_measure() {
@@ -92,6 +98,9 @@ fn sum(left: Number?, right: Number?) -> Number? {
 // `expression` is the formula in force, which is empty if there's none.
 fn measure(row: Row, expression: Str, precision: Precision) -> Outcome {
   claim result is :partial(_) | :unsolved(_)
+  claim if row.has_malformed_formula() and expression == row.comment {
+    result is not :partial(some(_))
+  }
 
   if row.kind is :lump(total) { return :partial(total.number()?.rounded(precision.measured)) }
   if row.kind is :unreadable or row.figures.has(:invalid) { return :partial(none) }
@@ -128,6 +137,10 @@ pub spec fn exact_total(outcomes: [Outcome], stated: Figure, precision: Precisio
     return total.rounded(precision.measured)
   }
 
+  stated_total(stated, precision)
+}
+
+pub spec fn stated_total(stated: Figure, precision: Precision) -> Exact? {
   if stated is :given(total) { total.exact().rounded(precision.measured) } else { none }
 }
 
