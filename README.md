@@ -159,5 +159,5 @@ Also only tested:
 
 An independent model writes out the bill, every expansion and every list of resources, row by row, and
 the warnings of stated prices. It does so for generated budgets and for a fixed one at many mixes of
-precision, with and without quotes. A script runs 50,000 items, the same with 10,000 quotes, 100,000
-levels of nesting and 20,000 levels of shared parts, each in about a second.
+precision, with and without quotes. A script runs 50,000 items, the same with 10,000 quotes, a sheet of
+100,000 formulas, 100,000 levels of nesting and 20,000 levels of shared parts, each in about a second.

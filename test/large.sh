@@ -48,6 +48,16 @@ expect_total '8,064,000.00'
 expect_row 'MO1 h Labor 240,000.000 30.00 7,200,000.00'
 expect_row 'Rounding 0.00'
 
+# One sheet of 100,000 formulas. A row takes every other one, and each of the rest gets a warning.
+awk 'BEGIN {
+  print "~C|R##|~C|A|||1|~D|R|A|~M|R\\A|||"
+  for (i = 0; i < 50000; i++) print "3\\a+b\\\\\\\\\\3\\a*b/2\\\\\\\\\\\\Gable\\2\\3\\\\\\"
+  print "|"
+}' > formulas.bc3
+"$PROGRAM" bill formulas.bc3 > out 2> err
+[ "$(grep -c 'counts as nothing' err)" = 50000 ]
+expect_total '150,000.00'
+
 # 20,000 levels of two parts, which each use both parts of the next level.
 awk 'BEGIN {
   print "~C|R##|~D|R|A0\\1\\3|~C|A20000|||20|~C|B20000|||20|"
