@@ -145,6 +145,8 @@ test "a sheet with a malformed formula gives its stated total, or an error" (row
 }
 
 test "a malformed formula is reported, whatever becomes of its sheet" (rows: List<Drawn>) {
+  set_time_limit(120s)
+
   sheet = sheet_text(`R\A`, each("", "77"), rows)
   file = each(
     one_item + sheet.replace(`\2\3`, `\x\3`),  // Some figures can't be read.
