@@ -12,6 +12,17 @@ fn with_tool(scene: fn()) {
   scenarios.run(main, autostart: false, files: [("garage.bc3", garage)], scene)
 }
 
+// Saves the lines as job.bc3, and runs the command.
+fn run_on(command: Str, lines: [Str], line_end: Str = "\n") -> CommandResult {
+  write_file("job.bc3", lines.join(line_end) + line_end)
+  run_command(command)
+}
+
+// A run that prints just these lines, with no message and exit code 0.
+fn clean_report(lines: [Str]) -> CommandResult { CommandResult { stdout: lines.join("\n") + "\n" } }
+
+fn has_row(result: CommandResult, row: Str) -> Bool { rows_of(result.stdout).has(row) }
+
 test "a bill is printed from a file or from standard input" with scenarios {
   with_tool(() => {
     expect run_command("bill garage.bc3") == CommandResult { stdout: garage_bill }
@@ -30,8 +41,6 @@ test "a missing reference is located, and spoils only what depends on it" with s
     expect has_row(result, "TOTAL (EUR) ?") and result.stdout.contains("NOT PRICED")
   })
 }
-
-fn has_row(result: CommandResult, row: Str) -> Bool { rows_of(result.stdout).has(row) }
 
 test "chapters that contain each other are printed once, with no price" with scenarios {
   with_tool(() => {
@@ -151,14 +160,9 @@ test "an unknown character set gets a warning" with scenarios {
   })
 }
 
-fn bill_of(lines: [Str], line_end: Str = "\n") -> CommandResult {
-  write_file("job.bc3", lines.join(line_end) + line_end)
-  run_command("bill job.bc3")
-}
-
 test "a chapter that has lost its # isn't billed with indirect costs twice" with scenarios {
   with_tool(() => {
-    result = bill_of([
+    result = run_on("bill job.bc3", [
       `~K||10|`,
       `~C|R##||Job|`,
       `~C|1||Structure|`,
@@ -192,7 +196,11 @@ test "a chapter that has lost its # isn't billed with indirect costs twice" with
 
 test "a problem is located in a file whose lines end with CR alone" with scenarios {
   with_tool(() => {
-    result = bill_of([`~C|R##||Job|`, `~C|A|m2|Wall|5|`, `~D|R|A\1\9\`, `Z\1\1\|`], line_end: "\r")
+    result = run_on(
+      "bill job.bc3",
+      [`~C|R##||Job|`, `~C|A|m2|Wall|5|`, `~D|R|A\1\9\`, `Z\1\1\|`],
+      line_end: "\r",
+    )
     expect result.stdout.lines() == [
       "Bill of quantities for R: Job",
       "",
@@ -212,7 +220,7 @@ test "a problem is located in a file whose lines end with CR alone" with scenari
 
 test "a ~K with 13 precisions and then € is used" with scenarios {
   with_tool(() => {
-    result = bill_of([
+    result = run_on("bill job.bc3", [
       `~K|||1\2\\3\3\\3\2\2\2\2\2\2\€\|`,
       `~C|R##||Job|`,
       `~C|A|m2|Wall|5.1234|`,
@@ -232,14 +240,14 @@ test "a ~K with 13 precisions and then € is used" with scenarios {
 
 test "a ~K with one count too many stops every report" with scenarios {
   with_tool(() => {
-    file: List<Text> = [
+    file: List<Str> = [
       `~K|\2\2\2\3\2\2\2\2\EUR\|`,
       `~C|R##||Job|`,
       `~C|W|t|Steel|1000|`,
       `~D|R|W\1\0.125\|`,
     ]
     command = each("bill job.bc3", "expand job.bc3 W", "measure job.bc3 W", "resources job.bc3")
-    expect run_on(file, command) == CommandResult {
+    expect run_on(command, file) == CommandResult {
       exit_code: 1,
       stderr: "job.bc3:1: error: ~K has \"2\" where a currency should be, after 8 precisions\n",
     }
@@ -249,7 +257,7 @@ test "a ~K with one count too many stops every report" with scenarios {
 test "an item's stated price is checked against the price that it's billed at" with scenarios {
   with_tool(() => {
     stated = each("10.45", "20")
-    result = bill_of([
+    result = run_on("bill job.bc3", [
       `~K|||3\2\\3\3\\2\2\2\2\2\2\2\0\EUR\|`,
       `~C|R##||Job|`,
       "~C|W|m2|Wall|{stated}|",
@@ -273,7 +281,7 @@ test "an item's stated price is checked against the price that it's billed at" w
 
 test "an item that's taken for a percentage keeps its figures, with a warning" with scenarios {
   with_tool(() => {
-    result = bill_of([
+    result = run_on("bill job.bc3", [
       `~C|R##||Job|`,
       `~C|SOLERA|m2|Slab|20|`,
       `~C|S&S|u|Health and safety|1500|`,
@@ -298,7 +306,7 @@ test "an item that's taken for a percentage keeps its figures, with a warning" w
 
 test "a % that's only in a synonym makes no percentage, and gets a warning" with scenarios {
   with_tool(() => {
-    result = bill_of([
+    result = run_on("bill job.bc3", [
       `~C|R##||Job|`,
       `~C|W|m2|Wall|`,
       `~C|A|u|Block|100|`,
@@ -332,7 +340,7 @@ const nine_walls: List<Str> = [
 
 test "a record that has lost its ~ is still left out, with a warning" with scenarios {
   with_tool(() => {
-    result = bill_of([
+    result = run_on("bill job.bc3", [
       `~C|R##||Job|`,
       `~C|A|m2|Wall|5|`,
       `~C|B|u|Brick|7|`,
@@ -348,8 +356,8 @@ test "a record that has lost its ~ is still left out, with a warning" with scena
 
 test "a file that's cut inside a date is billed as it stands, with a warning" with scenarios {
   with_tool(() => {
-    write_file("job.bc3", "~C|R##||Job|\n~D|R|W\\1\\10\\|\n~C|W|m2|Wall|5|\n~C|A|u|Block|14|0101")
-    result = run_command("bill job.bc3")
+    file = "~C|R##||Job|\n~D|R|W\\1\\10\\|\n~C|W|m2|Wall|5|\n~C|A|u|Block|14|0101"
+    result = run_on("bill job.bc3", [file], line_end: "")
     expect result.stdout.lines() == [
       "Bill of quantities for R: Job",
       "",
@@ -366,7 +374,7 @@ test "a file that's cut inside a date is billed as it stands, with a warning" wi
 
 test "a plate whose thickness rounds to zero weighs nothing, with a warning" with scenarios {
   with_tool(() => {
-    result = bill_of([
+    result = run_on("bill job.bc3", [
       `~C|R##||Job|`,
       `~C|A|kg|Steel|2|`,
       `~D|R|A\1\\|`,
@@ -390,7 +398,8 @@ test "a plate whose thickness rounds to zero weighs nothing, with a warning" wit
 
 test "a row whose figures give way to an earlier 5*4 gets a warning" with scenarios {
   with_tool(() => {
-    result = bill_of([`~C|R##|~C|A|||1|~D|R|A|`, `~M|R\A|||3\5*4\\\\\`, `\Side\2\3\\\|`])
+    result =
+      run_on("bill job.bc3", [`~C|R##|~C|A|||1|~D|R|A|`, `~M|R\A|||3\5*4\\\\\`, `\Side\2\3\\\|`])
     expect result.exit_code == 0 and has_row(result, "TOTAL 40.00")
     expect result.stderr
       == "job.bc3:3: warning: a row that measures A inherits the formula on line 2, "
@@ -400,7 +409,7 @@ test "a row whose figures give way to an earlier 5*4 gets a warning" with scenar
 
 test "a malformed formula that begins with a variable leaves no quantity" with scenarios {
   with_tool(() => {
-    result = bill_of([
+    result = run_on("bill job.bc3", [
       `~C|R##||Job|`,
       `~C|W|m2|Floor|5|`,
       `~C|X|m2|Porch|7|`,
@@ -435,7 +444,7 @@ const is_malformed = "can't be worked out, since it isn't plain arithmetic on a,
 
 test "a malformed formula that begins with a variable gives way to a stated total" with scenarios {
   with_tool(() => {
-    result = bill_of([
+    result = run_on("bill job.bc3", [
       `~C|R##||Job|`,
       `~C|W|m2|Floor|5|`,
       `~D|R|W\1\\|`,
@@ -459,7 +468,7 @@ test "a malformed formula that begins with a variable gives way to a stated tota
 
 test "a formula that no row takes counts as nothing, with a warning" with scenarios {
   with_tool(() => {
-    file: List<Text> = [
+    file: List<Str> = [
       `~C|R##||Job|`,
       `~C|W|m2|Floor|5|`,
       `~D|R|W\1\\|`,
@@ -468,7 +477,7 @@ test "a formula that no row takes counts as nothing, with a warning" with scenar
       `\Gable\3\4\\\`,
       `3\4*2.5+d\\\\\|`,
     ]
-    result = run_on(file, "measure job.bc3 W")
+    result = run_on("measure job.bc3 W", file)
     expect result.stdout.lines() == [
       "Measurement of W, line 1 of R",
       "Comment           Count  Length  Width  Height  Partial  Total",
@@ -485,7 +494,7 @@ test "a formula that no row takes counts as nothing, with a warning" with scenar
 
 test "a certification is billed as a budget, with a warning" with scenarios {
   with_tool(() => {
-    result = bill_of([
+    result = run_on("bill job.bc3", [
       `~V|Owner|FIEBDC-3/2016|By hand||ANSI|March|3|2|`,
       `~C|R##||Job|`,
       `~C|A|m2|Wall|5|`,
@@ -592,8 +601,7 @@ test "a formula takes rounded figures and outlasts a subtotal, and kind 0 is pla
       `1\North\\\\\`,
       `\Gable\3\2\\\|`,
     ]
-    write_file("job.bc3", lines.join("\n") + "\n")
-    result = run_command("measure job.bc3 A")
+    result = run_on("measure job.bc3 A", lines)
     expect result.exit_code == 0 and result.stderr == ""
     expect result.stdout.lines() == [
       "Measurement of A, line 1 of R",
@@ -657,14 +665,9 @@ test "an expansion shows defaults and unknown figures, and goes on past them" wi
   })
 }
 
-fn resources_of(lines: [Str], chapter: Str = "") -> CommandResult {
-  write_file("job.bc3", lines.join("\n") + "\n")
-  run_command("resources job.bc3 {chapter}".trim())
-}
-
 test "a job's resources are listed by type, with a summary of the money" with scenarios {
   with_tool(() => {
-    result = resources_of([
+    result = run_on("resources job.bc3", [
       `~K|\2\2\3\2\2\2\2\EUR\|3\13\6\0\21|`,
       `~C|R##||Garage|`,
       `~C|01#||Foundations|`,
@@ -755,7 +758,7 @@ const two_houses_warnings: Text =
 
 test "repeated chapters, deductions, synonyms and stated prices all count" with scenarios {
   with_tool(() => {
-    result = resources_of(two_houses)
+    result = run_on("resources job.bc3", two_houses)
     expect result.exit_code == 0 and result.stderr == two_houses_warnings
     expect result.stdout.lines() == [
       "Resources for R: Two houses",
@@ -792,7 +795,7 @@ test "repeated chapters, deductions, synonyms and stated prices all count" with 
 
 test "a resource's quantity is rounded once, and its price depends on its uses" with scenarios {
   with_tool(() => {
-    result = resources_of([
+    result = run_on("resources job.bc3", [
       `~K|||3\2\\3\3\\2\2\4\2\2\4\2\2\EUR\|`,
       `~C|R##||Job|`,
       `~C|A|u|Post||`,
@@ -850,7 +853,7 @@ const missing_mortar: Str =
 
 test "no resource is listed for a job that has no total" with scenarios {
   with_tool(() => {
-    result = resources_of(faulty_roof)
+    result = run_on("resources job.bc3", faulty_roof)
     expect result.exit_code == 1 and result.stderr == missing_mortar
     expect result.stdout.lines() == [
       "Resources for R: Job",
@@ -935,7 +938,7 @@ test "a resource's text can't control the terminal" with scenarios {
 
 test "a chapter's list covers one of it, however often the job uses it" with scenarios {
   with_tool(() => {
-    result = resources_of(two_houses, each("H#", "H"))
+    result = run_on("resources job.bc3 {each("H#", "H")}", two_houses)
     expect result.exit_code == 0 and result.stderr == two_houses_warnings
     expect result.stdout.lines() == [
       "Resources for H: House",
@@ -971,7 +974,7 @@ test "a chapter's list covers one of it, however often the job uses it" with sce
 
 test "a sound chapter of a faulty file gets its list" with scenarios {
   with_tool(() => {
-    result = resources_of(faulty_roof, "1")
+    result = run_on("resources job.bc3 1", faulty_roof)
     expect result.exit_code == 1 and result.stderr == missing_mortar
     expect result.stdout.lines() == [
       "Resources for 1: Walls",
@@ -1000,7 +1003,7 @@ test "only a chapter's resources can be asked for" with scenarios {
     // A message quotes a code that isn't a plain word.
     (code, quoted) =
       each(("WALL", "WALL"), ("WALL#", `"WALL#"`), ("MASON", "MASON"), ("%W", `"%W"`))
-    expect resources_of(two_houses, code) == CommandResult {
+    expect run_on("resources job.bc3 {code}", two_houses) == CommandResult {
       exit_code: 2,
       stderr: two_houses_warnings + "bc3: no chapter has the code {quoted}\n",
     }
@@ -1018,7 +1021,7 @@ test "a chapter's list needs no root, and the root's code is a chapter's" with s
 
 test "a chapter with no lines is its own resource, if it has a price" with scenarios {
   with_tool(() => {
-    priced = resources_of(two_houses, "S")
+    priced = run_on("resources job.bc3 S", two_houses)
     expect has_row(priced, "S Site works 1.000 500.00 500.00") and has_row(priced, "Rounding 0.00")
 
     unpriced = run_command("resources - S", input: "~C|S#|")
@@ -1027,7 +1030,7 @@ test "a chapter with no lines is its own resource, if it has a price" with scena
   })
 }
 
-const walls_and_doors: List<Text> = [
+const walls_and_doors: List<Str> = [
   `~K|\2\2\3\2\2\2\2\EUR\|3|`,
   `~C|R##||Job|`,
   `~C|1#||Walls|`,
@@ -1045,16 +1048,9 @@ const walls_and_doors: List<Text> = [
   `~D|MIX|MO1\1\2\CEM\1\0.3\|`,
 ]
 
-fn run_on(lines: [Text], command: Str) -> CommandResult {
-  write_file("job.bc3", lines.join("\n") + "\n")
-  run_command(command)
-}
-
-fn clean_report(lines: [Str]) -> CommandResult { CommandResult { stdout: lines.join("\n") + "\n" } }
-
 test "a bill uses its quotes, and lists them in order by their main codes" with scenarios {
   with_tool(() => {
-    result = run_on(walls_and_doors, "bill job.bc3 --price DOOR=180 --price C32=120.50")
+    result = run_on("bill job.bc3 --price DOOR=180 --price C32=120.50", walls_and_doors)
     expect result == clean_report([
       "Bill of quantities for R: Job",
       "",
@@ -1079,7 +1075,7 @@ test "a bill uses its quotes, and lists them in order by their main codes" with 
 
 test "an expansion's prices and percentages follow a quote" with scenarios {
   with_tool(() => {
-    result = run_on(walls_and_doors, "expand job.bc3 WALL --price MO1=22")
+    result = run_on("expand job.bc3 WALL --price MO1=22", walls_and_doors)
     expect result == clean_report([
       "Price of WALL: Brick wall",
       "Code   Unit  Description                              Quantity  Price  Amount",
@@ -1106,7 +1102,7 @@ test "an expansion's prices and percentages follow a quote" with scenarios {
 
 test "a quote is rounded as a stated price is" with scenarios {
   with_tool(() => {
-    file: List<Text> = [
+    file: List<Str> = [
       `~K||10|3\2\\3\3\\2\2\4\2\2\2\2\2\EUR\|`,
       `~C|R##||Job|`,
       `~C|1#||Walls|`,
@@ -1118,7 +1114,7 @@ test "a quote is rounded as a stated price is" with scenarios {
       `~D|2|BRICK\1\100\|`,
       `~D|WALL|BRICK\1\50\|`,
     ]
-    result = run_on(file, "resources job.bc3 --price BRICK=0.18465")
+    result = run_on("resources job.bc3 --price BRICK=0.18465", file)
     expect result == clean_report([
       "Resources for R: Job",
       "",
@@ -1145,7 +1141,7 @@ test "a quote is rounded as a stated price is" with scenarios {
 
 test "a quote may fill an empty price, be 0 or negative, or go unused" with scenarios {
   with_tool(() => {
-    file: List<Text> = [
+    file: List<Str> = [
       `~K|\2\2\3\2\2\2\2\EUR\|0\13\6\\21|`,
       `~C|R##||Job|`,
       `~C|PIPE=20|m|Pipe||`,
@@ -1155,8 +1151,8 @@ test "a quote may fill an empty price, be 0 or negative, or go unused" with scen
       `~D|R|PIPE=20\1\12\SKIP\1\1\SCRAP\1\0.5\|`,
     ]
     result = run_on(
-      file,
       "bill job.bc3 --price PIPE=20=7.5 --price SKIP=0 --price SCRAP=-120.005 --price TILE=9",
+      file,
     )
     expect result == clean_report([
       "Bill of quantities for R: Job",
@@ -1190,7 +1186,7 @@ test "a bad quote gets a message that names it, and no report" with scenarios {
       ("CEM=110 --price CEM=110", `"CEM=110", since "CEM" is already quoted`),
       ("CEM=110 --price C32=120", `"C32=120", since "CEM" is already quoted`),
     )
-    expect run_on(walls_and_doors, "{command} --price {quote}")
+    expect run_on("{command} --price {quote}", walls_and_doors)
       == CommandResult { exit_code: 2, stderr: "bc3: can't use the quote {message}\n" }
   })
 }
@@ -1237,7 +1233,7 @@ test "a quote's line is never wrapped, and can't control the terminal" with scen
 
 test "a quoted item is a resource, and needs none of its parts" with scenarios {
   with_tool(() => {
-    result = run_on(walls_and_doors, "resources job.bc3 --price MIX=80")
+    result = run_on("resources job.bc3 --price MIX=80", walls_and_doors)
     expect has_row(result, "MIX m3 Mortar 0.500 80.00 40.00") and not result.stdout.contains("CEM")
     expect has_row(result, "MO1 h Mason 5.000 20.00 100.00") and has_row(result, "Rounding 0.00")
   })
@@ -1246,8 +1242,8 @@ test "a quoted item is a resource, and needs none of its parts" with scenarios {
 test "a quote leaves the expansions of the item's parts as they were" with scenarios {
   with_tool(() => {
     command = "expand job.bc3 {each("MIX", "BRICK")}"
-    expect run_on(walls_and_doors, "{command} --price WALL=30").stdout
-      == run_on(walls_and_doors, command).stdout + "\nQuoted price: WALL at 30\n"
+    expect run_on("{command} --price WALL=30", walls_and_doors).stdout
+      == run_on(command, walls_and_doors).stdout + "\nQuoted price: WALL at 30\n"
   })
 }
 
