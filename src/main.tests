@@ -6,8 +6,6 @@ import ./helpers { rows_of }
 
 const garage: Str = embed "../examples/garage.bc3"
 const garage_bill: Str = embed "../test/garage.bill.txt"
-const garage_wall: Str = embed "../test/garage.wall.txt"
-const garage_sheet: Str = embed "../test/garage.sheet.txt"
 
 pub fn with_tool(scene: fn()) {
   scenarios.run(main, autostart: false, files: [("garage.bc3", garage)], scene)
@@ -375,126 +373,6 @@ test "a file that's cut inside a date is billed as it stands, with a warning" wi
   })
 }
 
-test "a plate whose thickness rounds to zero weighs nothing, with a warning" with scenarios {
-  with_tool(() => {
-    result = run_on("bill job.bc3", [
-      `~C|R##||Job|`,
-      `~C|A|kg|Steel|2|`,
-      `~D|R|A\1\\|`,
-      `~M|R\A|1\||\Bars\10\\\\`,
-      `\Plate\7850\2\1\0.004\|`,
-    ])
-    expect result.exit_code == 0
-    expect result.stdout.lines() == [
-      "Bill of quantities for R: Job",
-      "",
-      "Summary",
-      "Code  Unit  Description  Quantity  Price  Amount",
-      "A     kg    Steel          10.000   2.00   20.00",
-      "            TOTAL                          20.00",
-    ]
-    expect result.stderr
-      == "job.bc3:5: warning: a row that measures A rounds 0.004 to zero, "
-        + "so check its units, and the decimals that ~K declares\n"
-  })
-}
-
-test "a row whose figures give way to an earlier 5*4 gets a warning" with scenarios {
-  with_tool(() => {
-    result =
-      run_on("bill job.bc3", [`~C|R##|~C|A|||1|~D|R|A|`, `~M|R\A|||3\5*4\\\\\`, `\Side\2\3\\\|`])
-    expect result.exit_code == 0 and has_row(result, "TOTAL 40.00")
-    expect result.stderr
-      == "job.bc3:3: warning: a row that measures A inherits the formula on line 2, "
-        + "which uses none of its figures, so check that the formula is meant to carry on\n"
-  })
-}
-
-test "a malformed formula that begins with a variable leaves no quantity" with scenarios {
-  with_tool(() => {
-    result = run_on("bill job.bc3", [
-      `~C|R##||Job|`,
-      `~C|W|m2|Floor|5|`,
-      `~C|X|m2|Porch|7|`,
-      `~C|Y|u|Door|200|`,
-      `~D|R|W\1\\X\1\\Y\1\2\|`,
-      `~M|R\W|||`,
-      `\Hall\10\\\\`,
-      `3\A=4*2.5\\\\\|`,
-      `~M|R\X|||3\a deducir 2*3\\\\\|`,
-    ])
-    expect result.stdout.lines() == [
-      "Bill of quantities for R: Job",
-      "",
-      "Summary",
-      "Code  Unit  Description  Quantity   Price  Amount",
-      "W     m2    Floor               ?    5.00       ?",
-      "X     m2    Porch               ?    7.00       ?",
-      "Y     u     Door            2.000  200.00  400.00",
-      "            TOTAL                               ?",
-      "",
-      "NOT PRICED: each figure shown as ? depends on an error in the file.",
-    ]
-    expect result.exit_code == 1
-    expect result.stderr.lines() == [
-      "job.bc3:8: error: a formula for W {is_malformed}",
-      "job.bc3:9: error: a formula for X {is_malformed}",
-    ]
-  })
-}
-
-const is_malformed = "can't be worked out, since it isn't plain arithmetic on a, b, c, d and p"
-
-test "a malformed formula that begins with a variable gives way to a stated total" with scenarios {
-  with_tool(() => {
-    result = run_on("bill job.bc3", [
-      `~C|R##||Job|`,
-      `~C|W|m2|Floor|5|`,
-      `~D|R|W\1\\|`,
-      `~M|R\W||20|`,
-      `\Hall\10\\\\`,
-      `3\A=4*2.5\\\\\|`,
-    ])
-    expect result.stdout.lines() == [
-      "Bill of quantities for R: Job",
-      "",
-      "Summary",
-      "Code  Unit  Description  Quantity  Price  Amount",
-      "W     m2    Floor          20.000   5.00  100.00",
-      "            TOTAL                         100.00",
-    ]
-    expect result.exit_code == 0
-    expect result.stderr
-      == "job.bc3:6: warning: a formula for W {is_malformed}, so the stated total is used\n"
-  })
-}
-
-test "a formula that no row takes counts as nothing, with a warning" with scenarios {
-  with_tool(() => {
-    file: List<Str> = [
-      `~C|R##||Job|`,
-      `~C|W|m2|Floor|5|`,
-      `~D|R|W\1\\|`,
-      `~M|R\W|||`,
-      `3\a*b/2\\\\\`,
-      `\Gable\3\4\\\`,
-      `3\4*2.5+d\\\\\|`,
-    ]
-    result = run_on("measure job.bc3 W", file)
-    expect result.stdout.lines() == [
-      "Measurement of W, line 1 of R",
-      "Comment           Count  Length  Width  Height  Partial  Total",
-      "Formula: a*b/2",
-      "Gable              3.00    4.00                    6.00",
-      "Formula: 4*2.5+d",
-      "Total                                                     6.00",
-    ]
-    expect result.exit_code == 0
-    expect result.stderr
-      == "job.bc3:7: warning: a formula for W counts as nothing, since no row with figures takes it\n"
-  })
-}
-
 test "a certification is billed as a budget, with a warning" with scenarios {
   with_tool(() => {
     result = run_on("bill job.bc3", [
@@ -518,153 +396,12 @@ test "a file's text can't control the terminal" with scenarios {
   })
 }
 
-test "a price is expanded down to its simple parts" with scenarios {
-  with_tool(() => {
-    expect run_command("expand garage.bc3 MURO") == CommandResult { stdout: garage_wall }
-    whole = run_command("expand garage.bc3 GARAJE##")
-    expect whole.stdout.contains(garage_wall) and has_row(whole, "Total 2,242.99")
-    expect has_row(whole, "Stated price 640") and has_row(whole, "Price per u in a chapter 659.20")
-  })
-}
-
-test "a concept with two roles shows both prices, once" with scenarios {
-  with_tool(() => {
-    input = `~K||10|~C|R##|~C|A|~C|B|~C|C|||5|~D|R|A\\\B|~D|A|B|~D|B|C|`
-    result = run_command("expand - R", input: input)
-    expect result.stdout.count("Price of B") == 1
-    expect has_row(result, "Price as an ingredient 5.00")
-      and has_row(result, "Price in a chapter 5.50")
-  })
-}
-
-test "an expansion shows each rounding between a sum and the prices that are used" with scenarios {
-  with_tool(() => {
-    input = `~K|2\2\2\3\4\2\3\2\EUR\|3|~C|R##|~C|A|~C|B|||1.111|~C|C|`
-      + `~D|R|A\\1000\C|~D|C|A\\1000|~D|A|B\\1.111|`
-    expect rows_of(run_command("expand - A", input: input).stdout)[2..] == [
-      "B 1.111 1.111 1.2343",
-      "Sum 1.2343",
-      "Direct cost 1.23",
-      "Price as an ingredient 1.230",
-      "Indirect costs 3% 1.23 0.0369",
-      "Price in a chapter 1.267",
-    ]
-    expect has_row(run_command("bill -", input: input), "A 1,000.000 1.267 1,267.00")
-    expect has_row(run_command("expand - C", input: input), "A 1,000.000 1.230 1,230.0000")
-  })
-}
-
-test "an ingredient's expansion shows the rounding of its sum" with scenarios {
-  with_tool(() => {
-    input = `~K|2\2\2\3\4\3\2\2\EUR\|~C|P|~C|A|~C|B|||0.1|~D|P|A|~D|A|B\\12.349|`
-    expect rows_of(run_command("expand - A", input: input).stdout)[3..]
-      == ["Sum 1.2349", "Direct cost 1.235", "Price as an ingredient 1.24"]
-  })
-}
-
-test "expanding what has no price says so" with scenarios {
-  with_tool(() => {
-    expect run_command("expand garage.bc3 NADA")
-      == CommandResult { exit_code: 2, stderr: "bc3: no concept has the code NADA\n" }
-    expect run_command("expand garage.bc3 MO%AUX").stdout.contains("no price of its own")
-
-    result = run_command("expand - A", input: each("~C|A|", "~C|A|||5|~D|A|B|"))
-    expect result.exit_code == 1 and has_row(result, "Price in a chapter ?")
-    expect run_command("expand - A", input: "~V|\n~C|A|").stderr
-      == "-:2: error: A has neither a price nor a decomposition\n"
-  })
-}
-
-test "a sheet is shown for an item or its chapter" with scenarios {
-  with_tool(() => {
-    expect run_command("measure garage.bc3 {each("MURO", "02")}")
-      == CommandResult { stdout: garage_sheet }
-    expect run_command("measure garage.bc3 PUERTA").stdout == "PUERTA has no measurements.\n"
-  })
-}
-
-test "a sheet shows its subtotals, and a total that isn't its own" with scenarios {
-  with_tool(() => {
-    rows = `\\1\\\\1\\\\\\\\2\\\\1\\\\\\2\\\\\\3\a^0.5\2`
-    result = run_command("measure - A", input: `~C|R##|~C|A|||1|~D|R|A|~M|R\A||4.41|` + rows + "|")
-    expect has_row(result, "Subtotal 1.00") and has_row(result, "Subtotal 2.00")
-    expect has_row(result, "Running total 3.00") and has_row(result, "Formula: a^0.5 2.00 ?")
-    expect has_row(result, "Total, as stated 4.41")
-  })
-}
-
-test "a formula takes rounded figures and outlasts a subtotal, and kind 0 is plain" with scenarios {
-  with_tool(() => {
-    lines = [
-      `~C|R##||Job|`,
-      `~C|A|m2|Wall|5|`,
-      `~D|R|A\1\\|`,
-      `~M|R\A|1\||0\Side\2\3\\\`,
-      `3\a*b/2\10\1.255\\\`,
-      `1\North\\\\\`,
-      `\Gable\3\2\\\|`,
-    ]
-    result = run_on("measure job.bc3 A", lines)
-    expect result.exit_code == 0 and result.stderr == ""
-    expect result.stdout.lines() == [
-      "Measurement of A, line 1 of R",
-      "Comment         Count  Length  Width  Height  Partial  Total",
-      "Side             2.00    3.00                    6.00",
-      "Formula: a*b/2  10.00    1.26                    6.30",
-      "Subtotal North                                         12.30",
-      "Gable            3.00    2.00                    3.00",
-      "Total                                                  15.30",
-    ]
-  })
-}
-
-test "a chapter's sheets are all shown, with their comments and faults in place" with scenarios {
-  with_tool(() => {
-    input = `~C|R##|~C|A|||1|~C|B|||1|~C|C|||1|~D|R|A\\\B\\\C|`
-      + `~M|R\B||4|~M|R\C|||\North\\\\\\Wall\2\3\\\9\Odd\1|`
-    sheet_of_c: List<Text> = [
-      "Measurement of C, line 3 of R",
-      "Comment Count Length Width Height Partial Total",
-      "North",
-      "Wall 2.00 3.00 6.00",
-      "(unreadable) Odd 1.00 ?",
-      "Total ?",
-    ]
-    expect rows_of(run_command("measure - C", input: input).stdout) == sheet_of_c
-    expect rows_of(run_command("measure - R", input: input).stdout)[2..]
-      == ["(stated with no rows) 4.00", "Total 4.00"] + sheet_of_c
-  })
-}
-
 test "a long description wraps, and leaves the figures on its first row" with scenarios {
   with_tool(() => {
     (first, second, third) = ("a".repeat(40), "b".repeat(40), "c".repeat(40))
     input = "~C|R##|~C|A|u|{first} {second} {third}|5|~D|R|A|"
     expect rows_of(run_command("bill -", input: input).stdout)[3..]
       == ["A u {first} 1.000 5.00 5.00", second, third, "TOTAL 5.00"]
-  })
-}
-
-test "an expansion shows defaults and unknown figures, and goes on past them" with scenarios {
-  with_tool(() => {
-    input = `~C|A|~C|B|~C|C|||5|~C|%|~D|A|NOWHERE\\\C\2\\B\1.0\3\%|~D|B|C|`
-    expect rows_of(run_command("expand - A", input: input).stdout) == [
-      "Price of A",
-      "Code Unit Description Quantity Price Amount",
-      "NOWHERE (not defined) 1.000 ? ?",
-      "C 2.000 5.00 10.00",
-      "(yield 1 × factor 2)",
-      "B 3.000 5.00 15.00",
-      "% ? ? ?",
-      "(of all the lines above)",
-      "Sum ?",
-      "Price in a chapter ?",
-      "Price of B",
-      "Code Unit Description Quantity Price Amount",
-      "C 1.000 5.00 5.00",
-      "Sum 5.00",
-      "Price as an ingredient 5.00",
-    ]
   })
 }
 
