@@ -67,6 +67,36 @@ test "chapters that contain each other are printed once, with no price" with sce
   })
 }
 
+test "a cycle spoils its own items alone, even if they state prices" with scenarios {
+  with_tool(() => {
+    result = run_on("bill job.bc3", [
+      `~C|R##||Job|`,
+      `~C|W|m2|Wall|24|`,
+      `~C|MIX|m3|Mortar|70|`,
+      `~C|DOOR|u|Door|200|`,
+      `~D|R|W\1\10\DOOR\1\2\|`,
+      `~D|W|MIX\1\0.05\|`,
+      `~D|MIX|W\1\1\|`,
+    ])
+    expect result.exit_code == 1
+    expect result.stdout.lines() == [
+      "Bill of quantities for R: Job",
+      "",
+      "Summary",
+      "Code  Unit  Description  Quantity   Price  Amount",
+      "W     m2    Wall           10.000       ?       ?",
+      "DOOR  u     Door            2.000  200.00  400.00",
+      "            TOTAL                               ?",
+      "",
+      "NOT PRICED: each figure shown as ? depends on an error in the file.",
+    ]
+    expect result.stderr.lines() == [
+      "job.bc3:6: error: circular reference: W -> MIX -> W",
+      "job.bc3:7: error: circular reference: MIX uses W, which leads back to it",
+    ]
+  })
+}
+
 test "a chapter that has lost its # isn't billed with indirect costs twice" with scenarios {
   with_tool(() => {
     result = run_on("bill job.bc3", [

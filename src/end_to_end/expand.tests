@@ -1,7 +1,7 @@
 // The expansion of a price.
 import server/scenarios { CommandResult, run_command }
 import /src/helpers { rows_of }
-import /src/main { has_row, with_tool }
+import /src/main { has_row, run_on, with_tool }
 
 const garage_wall: Str = embed "../../test/garage.wall.txt"
 
@@ -46,6 +46,33 @@ test "an ingredient's expansion shows the rounding of its sum" with scenarios {
     input = `~K|2\2\2\3\4\3\2\2\EUR\|~C|P|~C|A|~C|B|||0.1|~D|P|A|~D|A|B\\12.349|`
     expect rows_of(run_command("expand - A", input: input).stdout)[3..]
       == ["Sum 1.2349", "Direct cost 1.235", "Price as an ingredient 1.24"]
+  })
+}
+
+test "a stated price is checked against the direct cost that's shown" with scenarios {
+  with_tool(() => {
+    result = run_on("expand job.bc3 W", [
+      `~K|2\2\2\3\3\3\2\2\EUR\|3|`,
+      `~C|R##||Job|`,
+      `~C|W|m2|Wall|9.55|`,
+      `~C|A|u|Block|2|`,
+      `~D|R|W\1\1\|`,
+      `~D|W|A\1\4.777\|`,
+      `~T|W|Laid dry.|`,
+    ])
+    expect result.exit_code == 0
+    expect result.stdout.lines() == [
+      "Price of W: Wall",
+      "Laid dry.",
+      "",
+      "Code  Unit  Description                Quantity  Price  Amount",
+      "A     u     Block                         4.777   2.00   9.554",
+      "            Sum                                          9.554",
+      "            Indirect costs                   3%  9.554   0.287",
+      "            Price per m2 in a chapter                     9.84",
+    ]
+    expect result.stderr
+      == "job.bc3:3: warning: W states a price of 9.55, but its lines give 9.554, which is used\n"
   })
 }
 

@@ -91,6 +91,34 @@ test "a formula takes rounded figures and outlasts a subtotal, and kind 0 is pla
   })
 }
 
+test "a formula carries on into a ~N, on a line that ~Y has added" with scenarios {
+  with_tool(() => {
+    result = run_on("measure job.bc3 W", [
+      `~C|R##||Job|`,
+      `~C|W|m2|Wall|5|`,
+      `~C|DOOR|u|Door|200|`,
+      `~D|R|W\1\7\DOOR\1\1\|`,
+      `~Y|R|W\1\\|`,
+      `~M|R\W|3\||3\a*b/2\\\\\`,
+      `\North gable\3\4\0.3\\`,
+      `1\North\\\\\|`,
+      `~N|R\W|3\||\South gable\2\5\\\`,
+      `2\Both\\\\\|`,
+    ])
+    expect result.exit_code == 0 and result.stderr == ""
+    expect result.stdout.lines() == [
+      "Measurement of W, line 3 of R",
+      "Comment             Count  Length  Width  Height  Partial  Total",
+      "Formula: a*b/2",
+      "North gable          3.00    4.00   0.30             6.00",
+      "Subtotal North                                              6.00",
+      "South gable          2.00    5.00                    5.00",
+      "Running total Both                                         11.00",
+      "Total                                                      11.00",
+    ]
+  })
+}
+
 test "a row whose figures give way to an earlier 5*4 gets a warning" with scenarios {
   with_tool(() => {
     result =
@@ -182,5 +210,55 @@ test "a malformed formula that begins with a variable gives way to a stated tota
     expect result.exit_code == 0
     expect result.stderr
       == "job.bc3:6: warning: a formula for W {is_malformed}, so the stated total is used\n"
+  })
+}
+
+test "a malformed formula in a sheet that's replaced only gets a warning" with scenarios {
+  with_tool(() => {
+    result = run_on("bill job.bc3", [
+      `~C|R##||Job|`,
+      `~C|W|m2|Floor|5|`,
+      `~D|R|W\1\\|`,
+      `~M|R\W|||3\A=4*2.5\\\\\|`,
+      `~M|R\W|||\Hall\2\6\\\|`,
+    ])
+    expect result.exit_code == 0
+    expect result.stdout.lines() == [
+      "Bill of quantities for R: Job",
+      "",
+      "Summary",
+      "Code  Unit  Description  Quantity  Price  Amount",
+      "W     m2    Floor          12.000   5.00   60.00",
+      "            TOTAL                          60.00",
+    ]
+    expect result.stderr.lines() == [
+      "job.bc3:4: warning: a formula in a sheet that isn't used {is_malformed}",
+      "job.bc3:5: warning: this record replaces an earlier measurement of W",
+    ]
+  })
+}
+
+test "a formula that fails before its first variable doesn't count as nothing" with scenarios {
+  with_tool(() => {
+    result = run_on("bill job.bc3", [
+      `~C|R##||Job|`,
+      `~C|W|m2|Floor|5|`,
+      `~D|R|W\1\\|`,
+      `~M|R\W|||\Hall\10\\\\`,
+      `3\1/0+a\\\\\|`,
+    ])
+    expect result.exit_code == 1
+    expect result.stdout.lines() == [
+      "Bill of quantities for R: Job",
+      "",
+      "Summary",
+      "Code  Unit  Description  Quantity  Price  Amount",
+      "W     m2    Floor               ?   5.00       ?",
+      "            TOTAL                              ?",
+      "",
+      "NOT PRICED: each figure shown as ? depends on an error in the file.",
+    ]
+    expect result.stderr
+      == "job.bc3:5: error: a formula for W can't be worked out, since it divides by zero\n"
   })
 }

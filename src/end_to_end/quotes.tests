@@ -154,6 +154,48 @@ test "a quoted item is a resource, and needs none of its parts" with scenarios {
   })
 }
 
+test "a quote prices an item with a missing reference, which is still an error" with scenarios {
+  with_tool(() => {
+    result = run_on("resources job.bc3 --price W=30", [
+      `~K||10|`,
+      `~C|R##||Job|`,
+      `~C|W|m2|Wall||`,
+      `~C|MO|h|Mason|20||1|`,
+      `~D|R|W\1\10\MO\1\4\|`,
+      `~D|W|MO\1\0.5\MORT\1\0.1\|`,
+    ])
+    expect result.exit_code == 1
+    expect result.stdout.lines() == [
+      "Resources for R: Job",
+      "",
+      "Labor",
+      "Code  Unit  Description  Quantity  Price  Amount",
+      "MO    h     Mason           4.000  20.00   80.00",
+      "            Total                          80.00",
+      "",
+      "Other",
+      "Code  Unit  Description  Quantity  Price  Amount",
+      "W     m2    Wall           10.000  30.00  300.00",
+      "            Total                         300.00",
+      "",
+      "Summary",
+      "Description     Amount",
+      "Labor            80.00",
+      "Machinery         0.00",
+      "Materials         0.00",
+      "Other           300.00",
+      "Percentages       0.00",
+      "Indirect costs   38.00",
+      "Rounding          0.00",
+      "TOTAL           418.00",
+      "",
+      "Quoted price: W at 30",
+    ]
+    expect result.stderr
+      == "job.bc3:6: error: missing reference: W uses \"MORT\", which isn't defined\n"
+  })
+}
+
 test "a quote leaves the expansions of the item's parts as they were" with scenarios {
   with_tool(() => {
     command = "expand job.bc3 {each("MIX", "BRICK")}"

@@ -108,6 +108,34 @@ test "every command warns of skipped records, even if it has nothing to print" w
   })
 }
 
+test "a file with skipped records, other prices and replaced lines is still billed" with scenarios {
+  with_tool(() => {
+    file = [
+      `~C|R##||Job|`,
+      `~C|W|m2|Wall|5\6|`,
+      `~P|W|x|`,
+      `~D|R|W\1\3\|`,
+      `~P|W|y|`,
+      `~D|R|W\1\9\|`,
+    ]
+    result = run_command("bill -", input: file.join("\n") + "\n")
+    expect result.exit_code == 0
+    expect result.stdout.lines() == [
+      "Bill of quantities for R: Job",
+      "",
+      "Summary",
+      "Code  Unit  Description  Quantity  Price  Amount",
+      "W     m2    Wall            9.000   5.00   45.00",
+      "            TOTAL                          45.00",
+    ]
+    expect result.stderr.lines() == [
+      "-:2: warning: this file has alternative prices, and only the first set is used",
+      "-:3: warning: skipped an unsupported ~P record, and 1 more like it",
+      "-:6: warning: this record replaces an earlier decomposition of R",
+    ]
+  })
+}
+
 test "an unknown character set gets a warning" with scenarios {
   with_tool(() => {
     write_file("odd.bc3", concat(["~V|||||KOI8|~C|R##|~C|A|||5|~D|R|A|~T|A|", [0xf1], "|"]))

@@ -189,6 +189,39 @@ test "a resource's quantity is rounded once, and its price depends on its uses" 
   })
 }
 
+test "a & percentage adds money, and no waste to a quantity" with scenarios {
+  with_tool(() => {
+    result = run_on("resources job.bc3", [
+      `~C|R##||Job|`,
+      `~C|W|m2|Wall||`,
+      `~C|PL|u|Brick|0.20||3|`,
+      `~C|PL&ROT|%|Breakage||`,
+      `~D|R|W\1\10\|`,
+      `~D|W|PL\1\100\PL&ROT\1\0.05\|`,
+    ])
+    expect result.exit_code == 0 and result.stderr == ""
+    expect result.stdout.lines() == [
+      "Resources for R: Job",
+      "",
+      "Materials",
+      "Code  Unit  Description   Quantity  Price  Amount",
+      "PL    u     Brick        1,000.000   0.20  200.00",
+      "            Total                          200.00",
+      "",
+      "Summary",
+      "Description     Amount",
+      "Labor             0.00",
+      "Machinery         0.00",
+      "Materials       200.00",
+      "Other             0.00",
+      "Percentages      10.00",
+      "Indirect costs    0.00",
+      "Rounding          0.00",
+      "TOTAL           210.00",
+    ]
+  })
+}
+
 test "parts that are shared at each of 60 levels are listed" with scenarios {
   with_tool(() => {
     var text = "~C|R##||Job|\n~C|L60|h|Mason|20||1|\n~D|R|L0\\1\\3\\|\n"
