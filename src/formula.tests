@@ -26,6 +26,22 @@ test "what can't be worked out exactly is refused" {
   expect value(each("", "d+") + "(".repeat(5000)) fails :malformed
 }
 
+test "parentheses, signs and powers nest 200 deep, and no deeper" {
+  (before, after) = each(("(", ")"), ("+", ""), ("1^", ""), ("0+1*(", ")*1"))
+  expect value(before.repeat(199) + "1" + after.repeat(199)) == "1.00"
+
+  too_deep = before.repeat(each(200, 5000)) + "1"
+  deep = too_deep + after.repeat(too_deep.count("("))
+  expect value(deep) fails :too_large
+  expect value(deep + "+d") fails :too_large
+  expect value("d+" + deep) fails :empty_variable
+  expect value("1/0+" + deep) fails :division_by_zero
+}
+
+test "a formula may be of any length, if it doesn't nest" {
+  expect value("-(1)+".repeat(5000) + "1*".repeat(5000) + "a") == "-4,998.00"
+}
+
 table Token | text: Str {
   a         | "a"
   d         | "d"

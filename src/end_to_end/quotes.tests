@@ -254,6 +254,15 @@ test "a quote's unknown code comes after the file's problems, which may explain 
   })
 }
 
+test "even a refused quote stops stated prices being compared with their lines" with scenarios {
+  with_tool(() => {
+    expect run_on("bill job.bc3 --price Z=1", [`~C|R##|||9|~C|A|||2|~D|R|A|`]) == CommandResult {
+      exit_code: 2,
+      stderr: "bc3: can't use the quote \"Z=1\", since no concept has that code\n",
+    }
+  })
+}
+
 test "measure takes no quote" with scenarios {
   with_tool(() => {
     expect run_command("measure garage.bc3 MURO --price MURO=1")

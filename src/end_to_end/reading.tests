@@ -63,6 +63,28 @@ test "each problem is reported once, at its own line and with its own severity" 
   })
 }
 
+test "problems on one line of the file come in the order of the checks" with scenarios {
+  with_tool(() => {
+    file = `~C|R##|~C|A|||5\6|~C|B|~C|S|~D|S|S|~K|~K|~P|~D|R|A\\9\B|~M|R\A|||3\=|`
+      + `~M|R\A||7|3\1/0\0.001\\\\3\a|~M|Z||1|`
+    result = run_command("bill - {each("", "--price S=1")}".trim(), input: file)
+    expect result.stderr.lines().map(line => line.words().list()[2..7].join(" ")) == [
+      "skipped an unsupported ~P record",
+      "this record replaces an earlier",
+      "this file has alternative prices,",
+      "this record replaces an earlier",
+      "a formula in a sheet",
+      "missing reference: \"Z\" is measured",
+      "circular reference: S -> S",
+      "a row that measures A",
+      "a formula for A counts",
+      "a formula for A can't",
+      "A states a quantity of",
+      "B in R has neither",
+    ]
+  })
+}
+
 test "a problem is located in a file whose lines end with CR alone" with scenarios {
   with_tool(() => {
     result = run_on(
