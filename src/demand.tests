@@ -1,16 +1,9 @@
-import ./problems { Problems }
-
-fn demand_for_r(text: Str) -> (Estimate, Demand?) {
-  var problems = Problems()
-  estimate = Estimate.read(text, edit problems)
-  demand = of(estimate, estimate.budget.find("R") else panic("there's no R"))
-  (estimate, demand)
-}
+import ./helpers { Priced, priced }
 
 // Each resource's code and exact quantity, in the order of their codes.
 fn quantities(text: Str) -> List<Text>? {
-  (estimate, demand) = demand_for_r(text)
-  rows = (try demand).resources.map(need => {
+  Priced { estimate, r, .. } = priced(text)
+  rows = (try of(estimate, r)).resources.map(need => {
     "{estimate.budget.concepts[need.id].code} {need.quantity.trimmed().text()}"
   })
 
@@ -32,7 +25,8 @@ test "a resource is whatever is reached and has no lines, even if none of it is 
 
 test "what's outside the chapter adds nothing, even if it's faulty" {
   text = `~C|TOP##|~C|R#|~C|A|~C|P|||1|~D|TOP|R\\5\A|~D|R|P\\2|~D|A|P\\3\` + each("P|", "Z|", "A|")
-  (_, some(demand)) = demand_for_r(text) else panic("R has a total")
+  file = priced(text)
+  demand = of(file.estimate, file.r) else panic("R has a total")
   expect demand.resources.map(need => (need.quantity.text(), need.is_ingredient))
     == [("2.000", false)]
 }
@@ -45,7 +39,8 @@ test "there are no quantities if a fault could have left one short" {
 test "percentages count wherever they're needed, and indirect costs only in chapters" {
   text = `~K||10|~C|R##|~C|CH#|~C|A|~C|B|~C|P|||100|~C|%|`
     + `~D|R|CH\\2|~D|CH|A\\0.003\B\\1\%\\0.5|~D|A|B\\5|~D|B|P\\\%\\0.01|`
-  (_, some(demand)) = demand_for_r(text) else panic("R has a total")
+  file = priced(text)
+  demand = of(file.estimate, file.r) else panic("R has a total")
 
   // Each of 2.03 B has 1.00 and each of 2 CH has 56.39. 0.006 A take 50.50, and 2 B take 10.10.
   expect demand.percentages.trimmed().text() == "114.81"

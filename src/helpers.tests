@@ -1,8 +1,9 @@
 // Helpers that the tests of several modules share.
-import ./budget { Budget, Concept }
+import ./budget { Budget, Concept, Id }
 import ./estimate { Estimate }
 import ./number { Number }
 import ./problems { Problems }
+import ./quoting { Quote }
 import ./reader
 
 pub fn number(text: Str) -> Number { Number.read(text) else panic("not a number") }
@@ -20,14 +21,26 @@ pub fn problems_reading(text: Str) -> List<Text> {
   problems.messages()
 }
 
-// The quantities of the lines of the concept R, its total, and then the file's problems.
-pub fn outcome_of(text: Str) -> List<Text> {
+// Takes quotes as they're typed, with blanks between them.
+pub fn quotes_in(words: Str) -> List<Quote> { words.words().map(word => Quote.read(word)) }
+
+// A file that has been read and priced. `r` is its concept R, which is the one that tests look at.
+pub data Priced { estimate: Estimate, r: Id, messages: List<Text> }
+
+pub fn priced(text: Str, quotes: Str = "") -> Priced {
   var problems = Problems()
-  estimate = Estimate.read(text, edit problems)
-  cost = estimate.costs[estimate.budget.find("R") else panic("there's no R")]
+  estimate = Estimate.read(text, edit problems, quotes_in(quotes))
+  r = estimate.budget.find("R") else panic("there's no R")
+  Priced { estimate, r, messages: problems.messages() }
+}
+
+// The quantities of the lines of the concept R, its total, and then the file's problems.
+pub fn outcome_of(text: Str, quotes: Str = "") -> List<Text> {
+  file = priced(text, quotes)
+  cost = file.estimate.costs[file.r]
   quantities = cost.rows.map(row => shown(row.quantity)).join(" ")
   var outcome: List<Text> = ["{quantities} cost {shown(cost.total)}"]
-  outcome + problems.messages()
+  outcome + file.messages
 }
 
 // The lines of the problems that have `words` in their messages.

@@ -1,14 +1,9 @@
-import ./helpers { shown }
-import ./problems { Problems }
+import ./helpers { Priced, priced, shown }
 
-fn listing_for_r(text: Str) -> Listing {
-  var problems = Problems()
-  estimate = Estimate.read(text, edit problems)
-  of(estimate, estimate.budget.find("R") else panic("there's no R")) else panic("R has no total")
-}
+fn Priced.listing(self) -> Listing { of(@estimate, @r) else panic("R has no total") }
 
 fn rows_in(text: Str, category: Category = :other) -> List<Text> {
-  listing_for_r(text).sections[Int(category)].rows.map(row => {
+  priced(text).listing().sections[Int(category)].rows.map(row => {
     "{row.code} {shown(row.quantity)} {shown(row.price)} {shown(row.amount)}"
   })
 }
@@ -29,7 +24,7 @@ test "a quantity has the most decimals of DRC, DRS and DS, and the amount follow
   text = "~K|||{drc}\\2\\\\5\\{drs}\\\\2\\2\\2\\5\\5\\{ds}\\5\\2|"
     + `~C|R##|~C|A|~C|B|~C|P|||1000|~D|R|A\\-0.5|~D|A|B\\0.5|~D|B|P\\0.5|`
   expect rows_in(text) == ["P -0.13 1,000.00 -130.00"]
-  expect listing_for_r(text).rounding.text() == "5.00"
+  expect priced(text).listing().rounding.text() == "5.00"
 }
 
 test "a price is an ingredient's, unless only the chapters that are covered use it" {
@@ -44,9 +39,9 @@ test "a price is an ingredient's, unless only the chapters that are covered use 
 }
 
 test "percentages and indirect costs are each rounded once" {
-  listing = listing_for_r(
+  listing = priced(
     `~K||1|~C|R##|~C|A|~C|B|~C|P|||1|~C|%|~D|R|A\\0.4\B\\0.4|~D|A|P\\\%\\0.01|~D|B|P\\\%\\0.01|`
-  )
+  ).listing()
   expect listing.percentages.text() == "0.01" and listing.indirect_costs.text() == "0.01"
   expect listing.rounding.text() == "0.00"
 }

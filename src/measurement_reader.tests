@@ -1,5 +1,5 @@
 import ./estimate { Estimate }
-import ./helpers { outcome_of, shown }
+import ./helpers { outcome_of, priced, shown }
 
 const repeated = `~C|R##|~C|A|||100|~C|B\OLD|||1|~D|R|A\\\B\\\A|`
 
@@ -47,9 +47,7 @@ const chapters = `~C|R##|~C|1#|~C|2#|~C|3#|~C|A|~C|B|||20|~C|C|||300|~C|X|||4|`
   + `~D|R|1\\\2|~D|1|A|~D|2|B\\\3|~D|3|C|~D|A|X|`
 
 fn totals_with(record: Str) -> List<Text> {
-  var problems = Problems()
-  estimate = Estimate.read(chapters + record, edit problems)
-  estimate.costs.map(cost => shown(cost.total))
+  priced(chapters + record).estimate.costs.map(cost => shown(cost.total))
 }
 
 fn expect_right_or_unknown(meant: Str, written: Str) {

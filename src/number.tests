@@ -1,4 +1,4 @@
-fn number(text: Str) -> Number { Number.read(text) else panic("not a number") }
+import ./helpers { number }
 
 test "numbers are read exactly" {
   expect number("1234567.50").text() == "1,234,567.50"
