@@ -1,13 +1,14 @@
 // Explains why concepts have no price, and warns of prices that look wrong.
-import graph { Graph }
 import ./breakdown { Breakdown, covers }
-import ./budget { Budget, Concept, Id, Line, Roles }
+import ./budget { Budget, Concept, Line }
+import ./cycle_audit
 import ./formula
 import ./measurement { Row, Sheet, Tally }
 import ./number { Number }
+import ./price_audit
 import ./pricing
 import ./problems { Problems }
-import ./terms { Precision, Terms }
+import ./terms { Precision }
 
 // A quote doesn't mend the file, so the lines that it replaces are checked too.
 pub fn check(
@@ -16,11 +17,10 @@ pub fn check(
   edit problems: Problems,
   has_quotes: Bool = false,
 ) {
-  dependencies = dependencies_in(budget)
-  report_cycles(budget, dependencies, edit problems)
+  cycle_audit.check(budget, edit problems)
   roles = budget.roles()
   for id, concept in budget.concepts {
-    check_stated_price(budget, concept, roles[id], costs[id], has_quotes, edit problems)
+    price_audit.check(budget, concept, roles[id], costs[id], has_quotes, edit problems)
     check_lines(budget, costs, concept, costs[id], edit problems)
     if not concept.replaced_lines.is_empty() {
       unquoted = Concept { ..concept, lines: concept.replaced_lines, replaced_lines: [] }
@@ -28,97 +28,6 @@ pub fn check(
     }
   }
 }
-
-// A graph with an edge from each concept to each of its parts.
-fn dependencies_in(budget: Budget) -> Graph {
-  Graph.of(budget.concepts, (edges, concept) => {
-    for line in concept.lines_in_file() {
-      if line.concept is some(part) { edges.add(part) }
-    }
-  })
-}
-
-// Reports every line that's on a cycle. Only the first of each tangle gets a whole path, which
-// keeps the output in proportion to the file.
-fn report_cycles(budget: Budget, dependencies: Graph, edit problems: Problems) {
-  tangles = dependencies.cycles()
-  inner = dependencies.filter_edges((from, edge) => tangles[from] == tangles[edge.target])
-  var traced = Set<Int>()
-  for id, concept in budget.concepts {
-    tangle = tangles[id] else continue
-    for line in concept.lines_in_file() {
-      part = line.concept else continue
-      if tangles[part] != tangle { continue }
-
-      route = if traced.has(tangle) {
-        "{concept.code} uses {line.code}, which leads back to it"
-      } else {
-        "{concept.code} -> {path_text(budget, inner, part, id)}"
-      }
-
-      traced.add(tangle)
-      problems.error(line.source_line, "circular reference: {route}")
-    }
-  }
-}
-
-fn path_text(budget: Budget, dependencies: Graph, from: Id, to: Id) -> Text {
-  if from == to { return budget.concepts[to].code }
-  path = dependencies.shortest_path(from, id => id == to) else panic("both are on one cycle")
-  path.map(id => budget.concepts[id].code).join(" -> ")
-}
-
-// The standard has a decomposition prevail, and the stated price is there to check it by.
-fn check_stated_price(
-  budget: Budget,
-  concept: Concept,
-  roles: Roles,
-  cost: Breakdown,
-  has_quotes: Bool,
-  edit problems: Problems,
-) {
-  :given(stated) = concept.price else return
-  total = cost.total else return
-  if stated.is_zero() { return }  // Some programs write 0 for any price that they don't work out.
-
-  if concept.lines.is_empty() {
-    if concept.is_chapter() {
-      problems.warn(
-        concept.source_line,
-        "chapter {concept.code} has no lines, so its stated price is used",
-      )
-    }
-
-    return
-  }
-
-  if has_quotes { return }  // They put the file's stated prices out of date.
-
-  taken = prices_taken(concept, roles, total, budget.terms)
-  if taken.any(price => agrees(stated, price)) { return }
-
-  problems.warn(
-    concept.source_line,
-    "{concept.code} states a price of {stated.text()}, but its lines give {taken[0].text()}, which is used",
-  )
-}
-
-// The prices that a concept takes where it's used, or could take if nothing uses it. The first is
-// the one that a warning gives.
-fn prices_taken(concept: Concept, roles: Roles, total: Number, terms: Terms) -> List<Number> {
-  as_part = pricing.unit_price(concept, total, false, terms)
-  if concept.is_chapter() { return [as_part] }
-
-  // Programs differ on whether a stated price includes indirect costs.
-  as_item = pricing.item_price(concept, total, terms)
-  match (roles.is_ingredient, roles.is_item) {
-    (true, false) => [as_part]
-    (false, true) => [as_item.direct, as_item.price]
-    else => [as_part, as_item.direct, as_item.price]
-  }
-}
-
-fn agrees(stated: Number, computed: Number) -> Bool { stated.rounded(computed.places) == computed }
 
 fn check_lines(
   budget: Budget,
@@ -202,7 +111,7 @@ fn check_measurement(line: Line, sheet: Sheet, tally: Tally, edit problems: Prob
 
   total = tally.total else return
   for figure in [sheet.stated, line.yield] {
-    if figure is :given(stated) and not agrees(stated, total) {
+    if figure is :given(stated) and not stated.rounds_to(total) {
       return problems.warn(
         sheet.source_line,
         "{line.code} states a quantity of {stated.text()}, but measures {total.text()}, which is used",

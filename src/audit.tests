@@ -1,35 +1,11 @@
 import ./helpers { budget_of, lines_with }
 
 // Takes a file's lines.
-fn findings(lines: [Str]) -> List<Text> {
+pub fn findings(lines: [Str]) -> List<Text> {
   budget = budget_of(lines.join("\n"))
   var problems = Problems()
   check(budget, pricing.price_all(budget), edit problems)
   problems.messages()
-}
-
-test "every line of a cycle is reported, and no line that only leads to one" {
-  expect findings([
-    `~C|R##|~C|A|~C|B|~C|C|~D|R|A|`,
-    `~D|A|B|`,
-    `~D|B|C|`,
-    `~D|C|A|`,
-    `~C|S|~D|S|S|`,
-  ])
-    == [
-      "2: error: circular reference: A -> B -> C -> A",
-      "3: error: circular reference: B uses C, which leads back to it",
-      "4: error: circular reference: C uses A, which leads back to it",
-      "5: error: circular reference: S -> S",
-    ]
-}
-
-test "a cycle is reported even after a missing reference in the same decomposition" {
-  expect findings([`~C|A|~D|A|NOWHERE\\\`, `A|`]) == ["2: error: circular reference: A -> A"]
-}
-
-test "a part that's used twice isn't a cycle" {
-  expect findings([`~C|A|~C|B|~C|C|||1|~D|A|B\\\C\\\C|~D|B|C|`]).is_empty()
 }
 
 test "a missing price or rate is an error where it's used" {
@@ -44,20 +20,6 @@ test "each line that puts a chapter in an item is an error, even if nothing uses
   defined = "~C|A|~C|B|||1|~C|CH{each("#", "##")}\\OLD|||0|" + each("", "~D|CH|B|")
   expect findings([defined, `~D|A|B\\\`, `CH\\0|`, `~Y|A|OLD|`]) == ["3: {fault}", "4: {fault}"]
   expect findings([defined, `~D|A|CH|~D|A|B|`]).is_empty()
-}
-
-test "a stated price is checked, with or without indirect costs" {
-  rest = `~K||10|~C|B|||5|~D|A|B\\2\|`
-  expect findings(["~C|A|||{each("10", "11.00", "10.001", "0", "")}|", rest]).is_empty()
-  expect findings(["~C|A|||10.01|", rest])
-    == ["1: warning: A states a price of 10.01, but its lines give 10.00, which is used"]
-  expect findings(["~C|CH#|||7|"])
-    == ["1: warning: chapter CH has no lines, so its stated price is used"]
-}
-
-test "a stated price may be an ingredient's or a chapter's, at its own precision" {
-  declared = `~K|||3\2\\3\3\\3\3\3\2\2\2\2\1\EUR|~C|B|||1.234|`
-  expect findings([declared, `~C|A|||1.2|~D|A|B|~C|CH#|||1.23|~D|CH|B|`]).is_empty()
 }
 
 test "a line that comes to nothing by accident gets a warning" {

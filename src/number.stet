@@ -196,6 +196,9 @@ pub fn Number.hundredth(self) -> Number { Number { units: @units, places: @place
 
 pub fn Number.is_zero(self) -> Bool { @units.is_zero() }
 
+// Whether the two agree, at the decimals that `other` has.
+pub fn Number.rounds_to(self, other: Number) -> Bool { @rounded(other.places) == other }
+
 // Whether the number is 1 or more, or -1 or less.
 pub fn Number.has_whole_part(self) -> Bool { @units.abs().compare(@denominator()) >= 0 }
 
