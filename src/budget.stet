@@ -105,6 +105,11 @@ pub fn kind_of(code: Str) -> Kind {
 
 pub fn Concept.is_chapter(self) -> Bool { @kind is :root | :chapter }
 
+// A damaged concept may have lost its lines, and has its own error.
+pub fn Concept.has_no_price(self) -> Bool {
+  @lines.is_empty() and @price is :absent and not @is_damaged
+}
+
 // An item can't contain a chapter, whose own items already have their indirect costs.
 pub fn Budget.is_chapter_in_item(self, parent: Concept, line: Line) -> Bool {
   not parent.is_chapter() and line.concept is some(id) and @concepts[id].is_chapter()

@@ -1,4 +1,4 @@
-import ./audit { findings }
+import ./helpers { findings }
 
 test "every line of a cycle is reported, and no line that only leads to one" {
   expect findings([

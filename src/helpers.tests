@@ -1,7 +1,9 @@
 // Helpers that the tests of several modules share.
+import ./audit
 import ./budget { Budget, Concept, Id }
 import ./estimate { Estimate }
 import ./number { Number }
+import ./pricing
 import ./problems { Problems }
 import ./quoting { Quote }
 import ./reader
@@ -18,6 +20,14 @@ pub fn budget_of(text: Str) -> Budget {
 pub fn problems_reading(text: Str) -> List<Text> {
   var problems = Problems()
   _ = reader.read(text, edit problems)
+  problems.messages()
+}
+
+// What the audit finds in a file of these lines, without the problems of reading it.
+pub fn findings(lines: [Str]) -> List<Text> {
+  budget = budget_of(lines.join("\n"))
+  var problems = Problems()
+  audit.check(budget, pricing.price_all(budget), edit problems)
   problems.messages()
 }
 

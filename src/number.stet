@@ -199,6 +199,11 @@ pub fn Number.is_zero(self) -> Bool { @units.is_zero() }
 // Whether the two agree, at the decimals that `other` has.
 pub fn Number.rounds_to(self, other: Number) -> Bool { @rounded(other.places) == other }
 
+// Whether a figure that wasn't zero has become zero.
+pub fn is_lost(before: Number?, after: Number?) -> Bool {
+  before?.is_zero() == false and after?.is_zero() == true
+}
+
 // Whether the number is 1 or more, or -1 or less.
 pub fn Number.has_whole_part(self) -> Bool { @units.abs().compare(@denominator()) >= 0 }
 

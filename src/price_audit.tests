@@ -1,4 +1,4 @@
-import ./audit { findings }
+import ./helpers { findings }
 
 test "a stated price is checked, with or without indirect costs" {
   rest = `~K||10|~C|B|||5|~D|A|B\\2\|`
