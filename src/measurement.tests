@@ -1,6 +1,6 @@
-import ./helpers { lines_with, outcome_of }
+import ./helpers { outcome_of }
 
-const one_item = `~C|R##|~C|A|||100|~D|R|A|`
+pub const one_item = `~C|R##|~C|A|||100|~D|R|A|`
 
 test "each row is rounded, and empty dimensions are left out of its product" {
   expect outcome_of(one_item + `~M|R\A|||\Note\\\\\\\2\1.255\\0.25\\\\0.5\0.01\\\\-1\0.1|`)
@@ -82,98 +82,4 @@ test "a well-formed formula with no figures is an error if it fails before it ne
   expect outcome_of(one_item + `~M|R\A|||3\1/0+a|`)
     == ["? cost ?", "1: error: a formula for A can't be worked out, since it divides by zero"]
   expect outcome_of(one_item + `~M|R\A|||3\a+1/0|`)[0] == "1.000 cost 100.00"
-}
-
-table Written     | text: Str       | is_malformed: Bool | needs_figures: Bool {
-  assignment      | "A=4*2.5"       | true               | false
-  remark          | "a deducir 2*3" | true               | false
-  function        | "b*sqrt(2)"     | true               | false
-  unclosed        | "2*(c+1"        | true               | false
-  comma           | "d*2,5"         | true               | false
-  unknown_name    | "S=4*2.5"       | true               | false
-  after_bad_ratio | "1/0 m2"        | true               | false
-  area            | "a*b/2"         | false              | true
-  late_variable   | "4*2.5+D"       | false              | true
-  constant        | "p*4"           | false              | false
-  cleared         | ""              | false              | false
-}
-
-type Start = plain | subtotal | formula(Written)
-
-data Drawn { start: Start, has_figures: Bool, begins_addition: Bool }
-
-// The first row is on line 2, and each has a line of its own.
-fn sheet_text(codes: Str, stated: Str, rows: [Drawn]) -> Text {
-  var text = "~M|{codes}||{stated}|"
-  for row in rows {
-    if row.begins_addition { text.add("|~N|{codes}|||") }
-    text.add(match row.start {
-      :plain => "\n\\Side"
-      :subtotal => "\n1\\Floor"
-      :formula(written) => "\n3\\{written.text}"
-    })
-
-    text.add(if row.has_figures { `\2\3\4\5\` } else { `\\\\\` })
-  }
-
-  text + "|"
-}
-
-fn malformed_lines(rows: [Drawn]) -> List<Int> {
-  var lines = List<Int>()
-  for at, row in rows {
-    if row.start is :formula(written) and written.is_malformed { lines.push(at + 2) }
-  }
-
-  lines
-}
-
-test "a sheet with a malformed formula gives its stated total, or an error" (rows: List<Drawn>) {
-  stated = each("", "77")
-  outcome = outcome_of(one_item + sheet_text(`R\A`, stated, rows))
-  malformed = malformed_lines(rows)
-  if malformed.is_empty() {
-    expect not outcome.any(text => text.contains("?") or text.contains("can't be worked out"))
-    return
-  }
-
-  has_total = stated != "" and not rows.any(row => row.begins_addition)
-  expect outcome[0] == if has_total { "77.000 cost 7,700.00" } else { "? cost ?" }
-  severity = if has_total { "warning" } else { "error" }
-  reported = lines_with(outcome, "{severity}: a formula for A can't be worked out, since it isn't")
-  expect malformed.all(line => reported.has(line))
-}
-
-test "a malformed formula is reported, whatever becomes of its sheet" (rows: List<Drawn>) {
-  set_time_limit(120s)
-
-  sheet = sheet_text(`R\A`, each("", "77"), rows)
-  file = each(
-    one_item + sheet.replace(`\2\3`, `\x\3`),  // Some figures can't be read.
-    one_item + sheet + `~M|R\A||2|`,           // It's replaced.
-    `~C|R##|~D|R|A|` + sheet,                  // Its item isn't defined,
-    `~C|R##|~C|%\A|~D|R|A\\0.1|` + sheet,      // is a percentage,
-    `~C|R##|~C|A|||100|` + sheet,              // is on no line,
-    one_item + `~Y|R|A|` + sheet,              // or is on several.
-  )
-  reported = lines_with(outcome_of(file), "since it isn't plain arithmetic")
-  expect malformed_lines(rows).all(line => reported.has(line))
-}
-
-test "a formula for later rows is warned of just when none takes it" (rows: List<Drawn>) {
-  var untaken = List<Int>()
-  for at, row in rows {
-    if row.has_figures or not (row.start is :formula(written) and written.needs_figures) {
-      continue
-    }
-
-    next = rows[at + 1..].first_where(later => {
-      later.start is :formula(_) or (later.start is :plain and later.has_figures)
-    })
-
-    if next?.start is not some(:plain) { untaken.push(at + 2) }
-  }
-
-  outcome = outcome_of(one_item + sheet_text(`R\A`, each("", "77"), rows))
-  expect lines_with(outcome, "warning: a formula for A counts as nothing") == untaken
 }
