@@ -49,8 +49,13 @@ fn is_for_later_rows(expression: Str) -> Bool {
 // What a row comes to. A number is none if it depends on one that can't be read or worked out.
 pub type Outcome = comment | partial(Number?) | subtotal(Number?) | unsolved(formula.Fault)
 
-// If a formula is unsolved, the total is the one that the file states, if any.
-pub data Tally { outcomes: List<Outcome>, total: Number? }
+pub data Tally {
+  outcomes: List<Outcome>,
+  // For each row, the position of the row whose formula is in force there. It may be the same row.
+  formula_rows: List<Size?>,
+  // If a formula is unsolved, this is the total that the file states, if any.
+  total: Number?,
+}
 
 pub fn Sheet.tally(self, precision: Precision) -> Tally {
   claim result.outcomes.size == @rows.size
@@ -63,13 +68,18 @@ pub fn Sheet.tally(self, precision: Precision) -> Tally {
 
   zero = Number.zero(precision.partial)
   var outcomes = List<Outcome>(), running: Number? = zero, section: Number? = zero
-  var expression: Str = ""
+  var formula_rows = List<Size?>(), in_force: Size? = none
   for at, row in @rows {
     invariant exact(running) == exact_sum(outcomes, precision.partial)
     invariant if any done in @rows[..at] { done.has_malformed_formula() } { running is none }
 
-    if row.kind is :formula { expression = row.comment }
+    if row.kind is :formula {
+      in_force = if row.comment.is_empty() { none } else { at }
+    }
+
+    formula_rows.push(in_force)
     if row.is_measure() {
+      expression: Str = if in_force is some(origin) { @rows[origin].comment } else { "" }
       outcome = measure(row, expression, precision)
       partial = if outcome is :partial(number) { number } else { none }
       running = sum(running, partial)
@@ -85,7 +95,7 @@ pub fn Sheet.tally(self, precision: Precision) -> Tally {
 
   is_readable = not outcomes.has(:partial(none))
   total = if is_readable { running else @stated.number() } else { none }
-  Tally { outcomes, total: total?.rounded(precision.measured) }
+  Tally { outcomes, formula_rows, total: total?.rounded(precision.measured) }
 }
 
 fn sum(left: Number?, right: Number?) -> Number? {

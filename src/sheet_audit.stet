@@ -13,25 +13,22 @@ pub fn check(
   precision: Precision,
   edit problems: Problems,
 ) {
-  check_rows(line, precision, edit problems)
-  warn_of_untaken_formulas(line, edit problems)
+  check_rows(line.code, sheet, tally, precision, edit problems)
+  warn_of_untaken_formulas(line.code, sheet, tally, edit problems)
   if line.measurement() is not none { check_measurement(line, sheet, tally, edit problems) }
 }
 
 // Warns of each measured row whose result doesn't reflect its figures.
-fn check_rows(line: Line, precision: Precision, edit problems: Problems) {
-  sheet = line.measurement() else return
-  subject = "a row that measures {line.code}"
-
-  // The line of the formula in force, if that has no variables.
-  var constant_line: Int? = none
-  for row in sheet.rows {
-    if row.kind is :formula {
-      is_constant = not row.comment.is_empty() and not formula.has_variables(row.comment)
-      constant_line = if is_constant { row.source_line } else { none }
-    }
-
-    if not row.is_measure() { continue }
+fn check_rows(
+  code: Str,
+  sheet: Sheet,
+  tally: Tally,
+  precision: Precision,
+  edit problems: Problems,
+) {
+  subject = "a row that measures {code}"
+  for at, row in sheet.rows {
+    if tally.outcomes[at] is :comment | :subtotal(_) { continue }
 
     lost = lost_figures(row, precision)
     if not lost.is_empty() {
@@ -39,8 +36,9 @@ fn check_rows(line: Line, precision: Precision, edit problems: Problems) {
       problems.warn(row.source_line, "{subject} rounds {lost.join(" and ")} to zero, so {advice}")
     }
 
-    if row.kind is :plain and constant_line is some(origin) {
-      fault = "inherits the formula on line {origin}, which uses none of its figures"
+    origin = sheet.rows[tally.formula_rows[at] else continue]
+    if row.kind is :plain and not formula.has_variables(origin.comment) {
+      fault = "inherits the formula on line {origin.source_line}, which uses none of its figures"
       advice = "check that the formula is meant to carry on"
       problems.warn(row.source_line, "{subject} {fault}, so {advice}")
     }
@@ -62,19 +60,18 @@ fn lost_figures(row: Row, precision: Precision) -> List<Text> {
 
 // A formula that needs figures, on a row with none, only counts through the plain rows after it.
 // If it's the only row, the line has a sheet but no measurement.
-fn warn_of_untaken_formulas(line: Line, edit problems: Problems) {
-  some(sheet) = line.sheet else return
-  var is_taken = false
-  for _, row in reverse sheet.rows {
-    if row.kind is :plain and row.is_measure() { is_taken = true }
-    if row.kind is not :formula { continue }
+fn warn_of_untaken_formulas(code: Str, sheet: Sheet, tally: Tally, edit problems: Problems) {
+  var is_taken = List.filled(sheet.rows.size, false)
+  for at, row in sheet.rows {
+    origin = tally.formula_rows[at] else continue
+    if row.kind is :plain | :formula and row.is_measure() { is_taken[origin] = true }
+  }
 
-    if not is_taken and not row.comment.is_empty() and not row.is_measure() {
+  for at, row in sheet.rows {
+    if tally.formula_rows[at] == at and not is_taken[at] {
       fault = "counts as nothing, since no row with figures takes it"
-      problems.warn(row.source_line, "a formula for {line.code} {fault}")
+      problems.warn(row.source_line, "a formula for {code} {fault}")
     }
-
-    is_taken = false
   }
 }
 
