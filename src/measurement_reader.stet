@@ -2,11 +2,11 @@
 //
 // ~M | parent \ child | positions | total | kind \ comment \ count \ length \ width \ height \ … |
 import ./budget { Budget, Figure, Id }
-import ./formula { Fault }
 import ./measurement { Row, RowKind, Sheet }
 import ./problems { Problems }
 import ./reader { check_whole }
 import ./records { Field, Record }
+import ./sheet_audit
 
 // A line of a decomposition.
 data Place { parent: Id, at: Size }
@@ -19,6 +19,8 @@ data Places {
   roots: List<Id> = [],
 }
 
+// The audit only sees the sheets that end up on a line. Each of the rest is checked as it's
+// dropped.
 pub fn attach_all(edit budget: Budget, all: [Record], edit problems: Problems) {
   places = index_places(budget)
   for record in all {
@@ -28,7 +30,7 @@ pub fn attach_all(edit budget: Budget, all: [Record], edit problems: Problems) {
     if locate(edit budget, places, record, edit problems) is some(place) {
       attach(edit budget, place, sheet, adds: record.letter == "N", edit problems)
     } else {
-      check_unused(sheet, edit problems)
+      sheet_audit.report_unsolved(sheet, :unused, edit problems)
     }
   }
 }
@@ -118,7 +120,7 @@ fn attach(
   if budget.concepts[place.parent].lines[place.at].concept is some(id)
       and budget.concepts[id].kind is :percentage(_) {
     problems.warn(sheet.source_line, "skipped the measurement of a percentage")
-    return check_unused(sheet, edit problems)
+    return sheet_audit.report_unsolved(sheet, :unused, edit problems)
   }
 
   edit line = budget.concepts[place.parent].lines[place.at]
@@ -130,20 +132,10 @@ fn attach(
     }
 
     problems.warn(sheet.source_line, "this record replaces an earlier measurement of {line.code}")
-    check_unused(earlier, edit problems)
+    sheet_audit.report_unsolved(earlier, :unused, edit problems)
   }
 
   line.sheet = sheet
-}
-
-// A malformed formula is always reported, and the audit only sees the sheets that are on a line.
-fn check_unused(sheet: Sheet, edit problems: Problems) {
-  for row in sheet.rows {
-    if row.has_malformed_formula() {
-      fault = "can't be worked out, since {Fault.malformed.reason}"
-      problems.warn(row.source_line, "a formula in a sheet that isn't used {fault}")
-    }
-  }
 }
 
 fn read_sheet(record: Record, edit problems: Problems) -> Sheet {

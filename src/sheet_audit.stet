@@ -1,10 +1,13 @@
 // Checks measurement sheets: their rows, their formulas and their totals.
 import ./budget { Line }
-import ./formula
+import ./formula { Fault }
 import ./measurement { Row, Sheet, Tally }
 import ./number { is_lost }
 import ./problems { Problems }
 import ./terms { Precision }
+
+// A sheet isn't used if it's replaced, is a percentage's or fits no single line.
+pub type Use = measures(code: Str, tally: read Tally) | unused
 
 pub fn check(
   line: Line,
@@ -15,7 +18,8 @@ pub fn check(
 ) {
   check_rows(line.code, sheet, tally, precision, edit problems)
   warn_of_untaken_formulas(line.code, sheet, tally, edit problems)
-  if line.measurement() is not none { check_measurement(line, sheet, tally, edit problems) }
+  report_unsolved(sheet, :measures(line.code, tally), edit problems)
+  check_stated_quantities(line, tally, edit problems)
 }
 
 // Warns of each measured row whose result doesn't reflect its figures.
@@ -75,24 +79,33 @@ fn warn_of_untaken_formulas(code: Str, sheet: Sheet, tally: Tally, edit problems
   }
 }
 
-// The standard has the rows prevail over the record's total and the decomposition's yield.
-fn check_measurement(line: Line, sheet: Sheet, tally: Tally, edit problems: Problems) {
-  for at, outcome in tally.outcomes {
-    row = sheet.rows[at]
-    fault: formula.Fault = match outcome {
-      :unsolved(found) => found
-      :partial(none) if row.has_malformed_formula() => :malformed  // A figure is faulty too.
-      else => continue
-    }
-
-    message = "a formula for {line.code} can't be worked out, since {fault.reason}"
-    if tally.total is none {
-      problems.error(row.source_line, message)
-    } else {
-      problems.warn(row.source_line, "{message}, so the stated total is used")
+// Reports each formula that can't be worked out, whatever has become of its sheet.
+pub fn report_unsolved(sheet: Sheet, use: Use, edit problems: Problems) {
+  for at, row in sheet.rows {
+    fault = fault_in(row, at, use) else continue
+    message = "can't be worked out, since {fault.reason}"
+    match use {
+      :unused => problems.warn(row.source_line, "a formula in a sheet that isn't used {message}")
+      :measures(code, tally) if tally.total is none =>
+        problems.error(row.source_line, "a formula for {code} {message}")
+      :measures(code, _) => problems.warn(
+        row.source_line,
+        "a formula for {code} {message}, so the stated total is used",
+      )
     }
   }
+}
 
+// A malformed formula shows in its own row, even if the row is never worked out, as when its
+// figures can't be read or its sheet isn't used. Any other fault only shows in the tally.
+fn fault_in(row: Row, at: Size, use: Use) -> Fault? {
+  if row.has_malformed_formula() { return :malformed }
+  if use is :measures(_, tally) and tally.outcomes[at] is :unsolved(fault) { fault } else { none }
+}
+
+// The standard has the rows prevail over the record's total and the decomposition's yield.
+fn check_stated_quantities(line: Line, tally: Tally, edit problems: Problems) {
+  sheet = line.measurement() else return
   total = tally.total else return
   for figure in [sheet.stated, line.yield] {
     if figure is :given(stated) and not stated.rounds_to(total) {
