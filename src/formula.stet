@@ -1,4 +1,6 @@
 // The formulas of measurement rows. They're worked out in exact fractions, and rounded once.
+part formula_grammar
+
 import big { Integer }
 import scan { Scanner }
 import ./number { Number }
@@ -14,48 +16,49 @@ pub table Fault    | reason: Str {
 // Without a limit, 9^9^9^9 would take all memory.
 const max_power_bits = 4096
 
-const letters = ascii_set_where(byte => byte.is_letter())
-const non_letters = ascii_set_where(byte => not byte.is_letter())
-const number_bytes = ascii_set("0123456789.")
+pub type Formula {
+  text: Text,
+  pub readonly is_malformed: Bool,
+  // Whether it names any of a, b, c and d, even if it can't be worked out.
+  pub readonly has_variables: Bool,
+}
+
+pub fn Formula.read(text: Str) -> Formula {
+  is_malformed = parse<Bool>(text, _ => true) is none
+  Formula { text, is_malformed, has_variables: has_variable_token(text) }
+}
 
 // `variables` has the values of a, b, c and d.
-pub fn evaluate(formula: Str, variables: [Number?], places: Size) -> Number fails Fault {
-  claim if succeeds { is_well_formed(formula) }
+pub fn Formula.evaluate(self, variables: [Number?], places: Size) -> Number fails Fault {
+  claim if succeeds { not @is_malformed }
 
   // This comes first, since working a formula out stops at its first fault, of whatever kind.
-  if not is_well_formed(formula) { fail Fault.malformed }
+  if @is_malformed { fail Fault.malformed }
 
-  var input = scan.new(formula)
-  value = read_sum(edit input, variables) catch TooDeep(_) { fail Fault.too_large }
+  value = parse<Fraction>(@text, term => value_of(term, variables)) else fail Fault.malformed
   Number.from_ratio(value.numerator, value.denominator, places) else panic("`inverse` refuses zero")
 }
 
-// Whether the formula is operands with an operator between each two, and its parentheses match.
-pub fn is_well_formed(formula: Str) -> Bool {
-  var input = scan.new(formula), depth = 0
-  loop {
-    if input.eat_token("-") or input.eat_token("+") { continue }
-    if input.eat_token("(") {
-      depth += 1
-      continue
-    }
-
-    match input.eat_word(letters).lower_ascii() {
-      "" => if Number.read(input.eat_word(number_bytes)) is none { return false }
-      "a" | "b" | "c" | "d" | "p" => {}
-      else => return false
-    }
-
-    while depth > 0 and input.eat_token(")") { depth -= 1 }
-    operator = input.skip_to_token() else return depth == 0
-    if operator is not '+' | '-' | '*' | '/' | '^' { return false }
-    _ = input.next()
-  }
+// Whether a figure is the first thing that the formula lacks. Having variables isn't enough: 1/0+a
+// fails before it reaches one, and that has to be reported even if no row gives it figures.
+pub fn Formula.waits_for_figures(self) -> Bool {
+  if not @has_variables { return false }
+  _ = @evaluate([none, none, none, none], 0) catch fault { return fault is :empty_variable }
+  false
 }
 
-// Whether the formula names any of a, b, c and d, even if it can't be worked out.
-pub fn has_variables(formula: Str) -> Bool {
-  formula.lower_ascii().split_in(non_letters).any(name => name is "a" | "b" | "c" | "d")
+fn value_of(term: Term<Fraction>, variables: [Number?]) -> Fraction {
+  match term {
+    :number(number) => Fraction.of(number)
+    :variable(at) => Fraction.of(variables[at] else fail Fault.empty_variable)
+    :too_deep => fail Fault.too_large
+    :negation(inner) => inner.negated()
+    :operation(left, :plus, right) => left.plus(right)
+    :operation(left, :minus, right) => left.plus(right.negated())
+    :operation(left, :times, right) => left.times(right)
+    :operation(left, :over, right) => left.times(right.inverse())
+    :operation(left, :power, right) => left.power(right)
+  }
 }
 
 // The denominator is never zero, but may be negative.
@@ -97,59 +100,4 @@ fn Fraction.power(self, exponent: Fraction) -> Fraction {
 
   raised = Fraction { numerator: @numerator.pow(count), denominator: @denominator.pow(count) }
   if division.quotient.negative { raised.inverse() } else { raised }
-}
-
-// This and the functions below are only given a formula that's well formed.
-fn read_sum(edit input: Scanner, variables: [Number?]) -> Fraction {
-  var sum = read_product(edit input, variables)
-  loop {
-    if input.eat_token("+") {
-      sum = sum.plus(read_product(edit input, variables))
-    } else if input.eat_token("-") {
-      sum = sum.plus(read_product(edit input, variables).negated())
-    } else {
-      return sum
-    }
-  }
-}
-
-fn read_product(edit input: Scanner, variables: [Number?]) -> Fraction {
-  var product = read_power(edit input, variables)
-  loop {
-    if input.eat_token("*") {
-      product = product.times(read_power(edit input, variables))
-    } else if input.eat_token("/") {
-      product = product.times(read_power(edit input, variables).inverse())
-    } else {
-      return product
-    }
-  }
-}
-
-// As in algebra, -2^2 is -4 and 2^3^2 is 2^9.
-fn read_power(edit input: Scanner, variables: [Number?]) -> Fraction {
-  max_depth 200
-
-  if input.eat_token("-") { return read_power(edit input, variables).negated() }
-  if input.eat_token("+") { return read_power(edit input, variables) }
-
-  base = read_operand(edit input, variables)
-  if input.eat_token("^") { base.power(read_power(edit input, variables)) } else { base }
-}
-
-fn read_operand(edit input: Scanner, variables: [Number?]) -> Fraction {
-  if input.eat_token("(") {
-    inner = read_sum(edit input, variables)
-    _ = input.eat_token(")")
-    return inner
-  }
-
-  name = input.eat_word(letters).lower_ascii()
-  Fraction.of(match name {
-    "" => Number.read(input.eat_word(number_bytes)) else panic("the formula is well formed")
-    "a" | "b" | "c" | "d" => variables[name[0] - 'a'] else fail Fault.empty_variable
-    // pi, as the standard gives it
-    "p" => Number { units: Integer.from_int(31_415_926), places: 7 }
-    else => panic("the formula is well formed")
-  })
 }

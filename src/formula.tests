@@ -1,7 +1,7 @@
 import ./helpers { number }
 
 fn value(formula: Str) -> Text {
-  evaluate(formula, [number("2"), number("3"), number("0.5"), none], 2).text()
+  Formula.read(formula).evaluate([number("2"), number("3"), number("0.5"), none], 2).text()
 }
 
 test "operators have their usual precedence" {
@@ -42,7 +42,12 @@ test "a formula may be of any length, if it doesn't nest" {
   expect value("-(1)+".repeat(5000) + "1*".repeat(5000) + "a") == "-4,998.00"
 }
 
-table Token | text: Str {
+test "a formula has variables just when one of its whole names is a, b, c or d" {
+  expect Formula.read(each("a", "2*D", "1/0+c", "A=4", "= 2b", "x_a")).has_variables
+  expect not Formula.read(each("5*4", "p", "abs(4)", "ab", "día", "2\u{a0}a")).has_variables
+}
+
+table Piece | text: Str {
   a         | "a"
   d         | "d"
   zero      | "0"
@@ -57,8 +62,8 @@ table Token | text: Str {
   close     | ")"
 }
 
-test "any formula gives a value or a fault" (tokens: List<Token>) {
-  _ = value(tokens.map(token => token.text).join("")) catch _ { "" }
+test "any formula gives a value or a fault" (pieces: List<Piece>) {
+  _ = value(pieces.map(piece => piece.text).join("")) catch _ { "" }
 }
 
 // Decides by rewriting, where x stands for any operand, so it shares nothing with the code.

@@ -1,6 +1,6 @@
 // Measurement sheets, which work a quantity out from counts and dimensions.
 import ./budget { Figure }
-import ./formula
+import ./formula { Formula }
 import ./number { Exact, Number, exact }
 import ./terms { Precision }
 
@@ -12,11 +12,11 @@ pub data Sheet {
 }
 
 pub type RowKind =
-  | plain          // the product of its figures, or a comment if it has none
-  | formula        // its comment is a formula, for this row and the plain ones after it
-  | subtotal       // of the rows since the last subtotal
-  | running_total  // of all the rows above
-  | lump(Figure)   // the total of a record that has no figures
+  | plain              // the product of its figures, or a comment if it has none
+  | formula(Formula?)  // in force until the next one, and none if its comment is empty
+  | subtotal           // of the rows since the last subtotal
+  | running_total      // of all the rows above
+  | lump(Figure)       // the total of a record that has no figures
   | unreadable
 
 // `figures` has the count, the length, the width and the height.
@@ -26,25 +26,19 @@ pub data Row { kind: RowKind, comment: Text = "", figures: List<Figure> = [], so
 pub fn Row.is_measure(self) -> Bool {
   has_figures = @figures.any(figure => figure is not :absent)
   match @kind {
-    :plain => has_figures
-    :formula => has_figures or @has_malformed_formula() or not is_for_later_rows(@comment)
+    :plain | :formula(none) => has_figures
+    :formula(some(own)) => has_figures or not own.waits_for_figures()
     :subtotal | :running_total => false
     :lump(_) | :unreadable => true
   }
 }
 
-// An empty formula isn't malformed. It ends the one before it.
-pub fn Row.has_malformed_formula(self) -> Bool {
-  @kind is :formula and not @comment.is_empty() and not formula.is_well_formed(@comment)
+// The row's own formula, and not one that it inherits.
+pub fn Row.formula(self) -> read Formula? {
+  if @kind is :formula(some(own)) { own } else { none }
 }
 
-fn is_for_later_rows(expression: Str) -> Bool {
-  _ = formula.evaluate(expression, [none, none, none, none], 0) catch fault {
-    return fault is :empty_variable or expression.is_empty()
-  }
-
-  false
-}
+pub fn Row.has_malformed_formula(self) -> Bool { @formula() is some(own) and own.is_malformed }
 
 // What a row comes to. A number is none if it depends on one that can't be read or worked out.
 pub type Outcome = comment | partial(Number?) | subtotal(Number?) | unsolved(formula.Fault)
@@ -73,14 +67,14 @@ pub fn Sheet.tally(self, precision: Precision) -> Tally {
     invariant exact(running) == exact_sum(outcomes, precision.partial)
     invariant if any done in @rows[..at] { done.has_malformed_formula() } { running is none }
 
-    if row.kind is :formula {
-      in_force = if row.comment.is_empty() { none } else { at }
+    if row.kind is :formula(own) {
+      in_force = if own is none { none } else { at }
     }
 
     formula_rows.push(in_force)
     if row.is_measure() {
-      expression: Str = if in_force is some(origin) { @rows[origin].comment } else { "" }
-      outcome = measure(row, expression, precision)
+      taken = if in_force is some(origin) { @rows[origin].formula() } else { none }
+      outcome = measure(row, taken, precision)
       partial = if outcome is :partial(number) { number } else { none }
       running = sum(running, partial)
       section = sum(section, partial)
@@ -105,10 +99,9 @@ fn sum(left: Number?, right: Number?) -> Number? {
   (try left).plus(try right)
 }
 
-// `expression` is the formula in force, which is empty if there's none.
-fn measure(row: Row, expression: Str, precision: Precision) -> Outcome {
+fn measure(row: Row, in_force: read Formula?, precision: Precision) -> Outcome {
   claim result is :partial(_) | :unsolved(_)
-  claim if row.has_malformed_formula() and expression == row.comment {
+  claim if row.has_malformed_formula() and in_force?.is_malformed == true {
     result is not :partial(some(_))
   }
 
@@ -116,11 +109,8 @@ fn measure(row: Row, expression: Str, precision: Precision) -> Outcome {
   if row.kind is :unreadable or row.figures.has(:invalid) { return :partial(none) }
 
   figures = row.rounded_figures(precision)
-  if not expression.is_empty() {
-    value = formula.evaluate(expression, figures, precision.partial) catch fault {
-      return :unsolved(fault)
-    }
-
+  if in_force is some(taken) {
+    value = taken.evaluate(figures, precision.partial) catch fault { return :unsolved(fault) }
     return :partial(value)
   }
 

@@ -2,6 +2,7 @@
 //
 // ~M | parent \ child | positions | total | kind \ comment \ count \ length \ width \ height \ … |
 import ./budget { Budget, Figure, Id }
+import ./formula { Formula }
 import ./measurement { Row, RowKind, Sheet }
 import ./problems { Problems }
 import ./reader { check_whole }
@@ -152,11 +153,12 @@ fn read_sheet(record: Record, edit problems: Problems) -> Sheet {
 }
 
 fn read_row(group: [Field], edit problems: Problems) -> Row {
+  comment = group[1].text
   kind: RowKind = match group[0].text {
     "" | "0" => :plain
     "1" => :subtotal
     "2" => :running_total
-    "3" => :formula
+    "3" => :formula(if comment.is_empty() { none } else { Formula.read(comment) })
     else => {
       problems.error(group[0].line, "\"{group[0].text}\" isn't a known kind of measurement row")
       :unreadable
@@ -164,5 +166,5 @@ fn read_row(group: [Field], edit problems: Problems) -> Row {
   }
 
   figures = group[2..].map(field => Figure.read(field, "dimension", edit problems))
-  Row { kind, comment: group[1].text, figures, source_line: group[1].line }
+  Row { kind, comment, figures, source_line: group[1].line }
 }

@@ -41,7 +41,7 @@ fn check_rows(
     }
 
     origin = sheet.rows[tally.formula_rows[at] else continue]
-    if row.kind is :plain and not formula.has_variables(origin.comment) {
+    if row.kind is :plain and origin.formula()?.has_variables == false {
       fault = "inherits the formula on line {origin.source_line}, which uses none of its figures"
       advice = "check that the formula is meant to carry on"
       problems.warn(row.source_line, "{subject} {fault}, so {advice}")
@@ -68,7 +68,7 @@ fn warn_of_untaken_formulas(code: Str, sheet: Sheet, tally: Tally, edit problems
   var is_taken = List.filled(sheet.rows.size, false)
   for at, row in sheet.rows {
     origin = tally.formula_rows[at] else continue
-    if row.kind is :plain | :formula and row.is_measure() { is_taken[origin] = true }
+    if row.kind is :plain | :formula(_) and row.is_measure() { is_taken[origin] = true }
   }
 
   for at, row in sheet.rows {

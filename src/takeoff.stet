@@ -37,7 +37,7 @@ fn sheet_table(sheet: Sheet, precision: Precision) -> Text {
 fn label(row: Row) -> Text {
   match row.kind {
     :plain => row.comment
-    :formula => "Formula: {row.comment}"
+    :formula(_) => "Formula: {row.comment}"
     :subtotal => "Subtotal {row.comment}"
     :running_total => "Running total {row.comment}"
     :lump(_) => "(stated with no rows)"
