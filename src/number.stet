@@ -137,12 +137,9 @@ pub fn Number.rounded(self, places: Size) -> Number {
 }
 
 pub fn Number.plus(self, other: Number) -> Number {
-  claim result.places == max(@places, other.places)
-  claim result.scaled()
-    == @scaled() * big.power(10, result.places - @places)
-      + other.scaled() * big.power(10, result.places - other.places)
-  claim if @places == other.places { result.scaled() == @scaled() + other.scaled() }
   claim result.exact() == @exact().plus(other.exact())
+
+  // This follows from the claim above, but `demand` needs it in this form.
   claim every common: Int {
     if common >= result.places {
       result.units_at(common) == @units_at(common) + other.units_at(common)

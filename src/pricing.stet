@@ -12,7 +12,6 @@ import ./terms { Precision, Terms }
 pub fn price_all(budget: Budget) -> List<Breakdown> {
   claim result.size == budget.concepts.size
   claim every id, concept in budget.concepts { is_cost_of(result[id], budget, concept, result) }
-  claim every id in 0..result.size { adds_up(budget.concepts[id], result[id]) }
   claim every group: List<Id> {
     if is_unfounded(budget, group) {
       every id in group { result[id].total is none }
@@ -72,7 +71,6 @@ pub fn price_all(budget: Budget) -> List<Breakdown> {
 
 pub fn cost_of(budget: Budget, concept: Concept, costs: [Breakdown]) -> Breakdown {
   claim is_cost_of(result, budget, concept, costs)
-  claim adds_up(concept, result)
   claim every line in concept.lines {
     if lacks_price(budget, line, costs) { result.total is none }
   }

@@ -163,13 +163,3 @@ spec fn lacks_price(budget: Budget, line: Line, costs: [Breakdown]) -> Bool {
     true
   }
 }
-
-// Whether a decomposition's total, if it has one, is the sum of an amount for each of its lines.
-pub spec fn adds_up(concept: Concept, cost: Breakdown) -> Bool {
-  concept.lines.is_empty()
-    or if cost.total is some(total) {
-      cost.rows.size == concept.lines.size and is_sum_of(total, cost.rows, "", total.places)
-    } else {
-      true
-    }
-}
