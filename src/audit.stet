@@ -5,26 +5,15 @@ import ./budget { Budget, Concept }
 import ./cycle_audit
 import ./line_audit
 import ./price_audit
-import ./pricing
 import ./problems { Problems }
 
-// A quote doesn't mend the file, so the lines that it replaces are checked too.
-pub fn check(
-  budget: Budget,
-  costs: [Breakdown],
-  edit problems: Problems,
-  has_quotes: Bool = false,
-) {
+// A quote doesn't mend the file, so a quoted concept's lines are checked like any others.
+pub fn check(budget: Budget, costs: [Breakdown], edit problems: Problems) {
   cycle_audit.check(budget, edit problems)
   roles = budget.roles()
   for id, concept in budget.concepts {
-    price_audit.check(budget, concept, roles[id], costs[id], has_quotes, edit problems)
+    price_audit.check(budget, concept, roles[id], costs[id], edit problems)
     line_audit.check(budget, costs, concept, costs[id].rows, edit problems)
-    if not concept.replaced_lines.is_empty() {
-      unquoted = Concept { ..concept, lines: concept.replaced_lines, replaced_lines: [] }
-      rows = pricing.cost_of(budget, unquoted, costs).rows
-      line_audit.check(budget, costs, unquoted, rows, edit problems)
-    }
   }
 }
 

@@ -1,4 +1,4 @@
-// A budget as its file states it, before anything is rounded or priced.
+// A budget as its file states it, and any quotes for it, before anything is rounded or priced.
 import ./measurement { Sheet }
 import ./number { Number }
 import ./problems { Problems }
@@ -13,6 +13,8 @@ pub data Budget {
   concepts: List<Concept> = [],
   // Every code and synonym, without its # marks.
   ids: Map<Text, Id> = Map(),
+  // Whether any quote was given, even one that was refused.
+  has_quotes: Bool = false,
 }
 
 pub type Kind =
@@ -48,13 +50,12 @@ pub data Concept {
   lines: List<Line> = [],
   // Whether some of the decomposition couldn't be read, so that `lines` may be incomplete.
   is_damaged: Bool = false,
-  // The file's lines, if a quote has taken their place. They're checked, but add to no price.
-  replaced_lines: List<Line> = [],
+  // A price from the command line, which prevails over whatever the file makes the concept cost.
+  quote: Number? = none,
 }
 
-pub fn Concept.lines_in_file(self) -> [Line] {
-  if @lines.is_empty() { @replaced_lines } else { @lines }
-}
+// Whether the concept's price comes from its lines, and not from a quote or a stated price.
+pub fn Concept.is_composite(self) -> Bool { @quote is none and not @lines.is_empty() }
 
 // A line of a decomposition.
 pub data Line {
@@ -107,7 +108,7 @@ pub fn Concept.is_chapter(self) -> Bool { @kind is :root | :chapter }
 
 // A damaged concept may have lost its lines, and has its own error.
 pub fn Concept.has_no_price(self) -> Bool {
-  @lines.is_empty() and @price is :absent and not @is_damaged
+  @quote is none and @lines.is_empty() and @price is :absent and not @is_damaged
 }
 
 // An item can't contain a chapter, whose own items already have their indirect costs.
@@ -121,7 +122,7 @@ pub data Roles { is_item: Bool = false, is_ingredient: Bool = false }
 pub fn Budget.roles(self) -> List<Roles> {
   var roles = List.filled(@concepts.size, Roles {})
   for parent in @concepts {
-    for line in parent.lines_in_file() {
+    for line in parent.lines {
       id = line.concept else continue
       if parent.is_chapter() { roles[id].is_item = true } else { roles[id].is_ingredient = true }
     }

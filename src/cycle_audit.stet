@@ -12,7 +12,7 @@ pub fn check(budget: Budget, edit problems: Problems) {
   var traced = Set<Int>()
   for id, concept in budget.concepts {
     tangle = tangles[id] else continue
-    for line in concept.lines_in_file() {
+    for line in concept.lines {
       part = line.concept else continue
       if tangles[part] != tangle { continue }
 
@@ -31,7 +31,7 @@ pub fn check(budget: Budget, edit problems: Problems) {
 // A graph with an edge from each concept to each of its parts.
 fn dependencies_in(budget: Budget) -> Graph {
   Graph.of(budget.concepts, (edges, concept) => {
-    for line in concept.lines_in_file() {
+    for line in concept.lines {
       if line.concept is some(part) { edges.add(part) }
     }
   })

@@ -12,7 +12,7 @@ import ./pricing
 pub data Need { id: Id, quantity: Number, is_ingredient: Bool }
 
 pub data Demand {
-  // The concepts with no lines, other than percentages.
+  // The concepts that aren't composite, other than percentages.
   resources: List<Need> = [],
   percentages: Number = Number.whole(0),
   indirect_costs: Number = Number.whole(0),
@@ -26,11 +26,11 @@ pub fn of(estimate: Estimate, chapter: Id) -> Demand? {
   require estimate.budget.concepts[chapter].is_chapter()
   claim (result is none) == (estimate.costs[chapter].total is none)
 
-  // The resources are concepts with no lines, and none is a percentage or is listed twice.
+  // No resource is composite, is a percentage or is listed twice.
   claim if result is some(demand) {
     demand.resources.all_distinct(need => need.id) and every need in demand.resources {
       pricing.takes_price(estimate.budget, need.id)
-        and estimate.budget.concepts[need.id].lines.is_empty()
+        and not estimate.budget.concepts[need.id].is_composite()
     }
   }
 
@@ -67,7 +67,7 @@ pub fn of(estimate: Estimate, chapter: Id) -> Demand? {
       not order.founded[..at].has(need.id)
         and need.quantity.places <= places
         and pricing.takes_price(estimate.budget, need.id)
-        and estimate.budget.concepts[need.id].lines.is_empty()
+        and not estimate.budget.concepts[need.id].is_composite()
     }
 
     invariant every values: List<Integer> {
@@ -79,7 +79,7 @@ pub fn of(estimate: Estimate, chapter: Id) -> Demand? {
     }
 
     need = pending.swap_remove(id) else continue
-    if estimate.budget.concepts[id].lines.is_empty() {
+    if not estimate.budget.concepts[id].is_composite() {
       demand.resources.push(need)
     } else {
       // Without the trimming, even a yield of 1.000 would add three digits at each level.
@@ -101,7 +101,7 @@ pub fn of(estimate: Estimate, chapter: Id) -> Demand? {
 
 fn break_down(estimate: Estimate, id: Id, quantity: Number, edit pending: Map<Id, Need>) {
   proved require id < estimate.costs.size and estimate.costs[id].total is not none
-  proved require not estimate.budget.concepts[id].lines.is_empty()
+  proved require estimate.budget.concepts[id].is_composite()
   claim every key, _ in pending {
     (old pending).has(key) or any line in estimate.budget.concepts[id].lines {
       ordering.needed_part(estimate.budget, line) == key and is_priced(estimate, key)
@@ -216,10 +216,10 @@ pub spec fn value_of(values: [Integer], id: Id) -> Int {
 }
 
 // Whether each decomposition that has a total is worth exactly what its lines are, apart from its
-// percentages. What has no lines may have any value.
+// percentages. What isn't composite may have any value.
 pub spec fn is_valuation(estimate: Estimate, values: [Integer]) -> Bool {
   every id, concept in estimate.budget.concepts {
-    if not concept.lines.is_empty() and estimate.costs[id].total is not none {
+    if concept.is_composite() and estimate.costs[id].total is not none {
       value_of(values, id) * big.power(10, line_places(estimate))
         == lines_worth(estimate, values, id, concept.lines.size)
     }

@@ -51,7 +51,7 @@ proof fn use_is_worth_its_line(estimate: Estimate, id: Id, at: Size, quantity: N
 
 proof fn lines_are_worth_their_parent(estimate: Estimate, id: Id, quantity: Number) {
   require id < estimate.costs.size, estimate.costs[id].total is not none
-  require not estimate.budget.concepts[id].lines.is_empty()
+  require estimate.budget.concepts[id].is_composite()
   claim every places: Int, values: List<Integer> {
     if quantity.places + line_places(estimate) <= places and is_valuation(estimate, values) {
       scaled_lines(estimate, values, id, estimate.budget.concepts[id].lines.size, quantity, places)

@@ -28,10 +28,10 @@ pub type Estimate { pub readonly budget: Budget, pub readonly costs: List<Breakd
       every id in group { @costs[id].total is not none }
     }
   }
-  // No work takes indirect costs twice. Only a chapter adds them, and an item that has a total is
-  // made of percentages and of other items that have one, so no chapter is anywhere below it.
+  // No work takes indirect costs twice. Only a chapter adds them, and an item whose lines give it a
+  // total is made of percentages and of other items that have one, so no chapter adds to its price.
   claim every id, item in @budget.concepts {
-    if item.kind is :cost and @costs[id].total is not none {
+    if item.kind is :cost and item.is_composite() and @costs[id].total is not none {
       every line in item.lines {
         line.concept is some(part) and part < @costs.size and match @budget.concepts[part].kind {
           :root | :chapter => false
@@ -43,20 +43,23 @@ pub type Estimate { pub readonly budget: Budget, pub readonly costs: List<Breakd
   }
 
 pub fn Estimate.read(bytes: [u8], edit problems: Problems, quotes: [Quote] = []) -> Estimate {
-  // Each quote is its concept's total. With no lines, that's rounded as a stated price is.
+  // Each quote is its concept's total. It isn't composite, so that's rounded as a stated price is.
   claim if succeeds {
     every quote in quotes {
       result.budget.find(quote.code) is some(id)
         and id < result.costs.size
         and result.costs[id].total == quote.price
-        and result.budget.concepts[id].lines.is_empty()
+        and not result.budget.concepts[id].is_composite()
     }
   }
 
   var budget = reader.read(bytes, edit problems)
   refused = quoting.apply(edit budget, quotes)
   costs = pricing.price_all(budget)
-  audit.check(budget, costs, edit problems, has_quotes: not quotes.is_empty())
+  audit.check(budget, costs, edit problems)
+
+  // A refusal waits until here, because the file's problems are printed with it and may explain it.
+  // The other quotes were applied, so that no price that they fill is called missing.
   if refused.first() is some(bad) { fail bad }
   Estimate { budget, costs }
 }
@@ -74,8 +77,8 @@ pub fn Estimate.price_of(self, id: Id, in_chapter: Bool) -> Number? {
   }
 
   // No row uses the root, so this is what makes the bill's total the sum of its amounts.
-  claim if @budget.concepts[id] is Concept { kind: :root | :chapter, is_damaged: false, lines, .. }
-      and not lines.is_empty() {
+  claim if @budget.concepts[id] is Concept { kind: :root | :chapter, is_damaged: false, .. }
+      and @budget.concepts[id].is_composite() {
     is_sum_of(result, @costs[id].rows, "", @budget.terms.precision.chapter_amount)
   }
 
@@ -90,14 +93,16 @@ pub fn Estimate.price_of(self, id: Id, in_chapter: Bool) -> Number? {
   pricing.unit_price(@budget.concepts[id], try @costs[id].total, in_chapter, @budget.terms)
 }
 
-// Lists `start` and what's below it, parents first, by the lines for which `follows(parent, part)`
-// is true. Each concept is listed once, so neither sharing nor a cycle makes the list grow.
+// Lists `start` and what it's priced from, parents first, by the lines for which
+// `follows(parent, part)` is true. Each concept is listed once, so neither sharing nor a cycle
+// makes the list grow.
 pub fn Estimate.outline(self, start: Id, follows: fn(Concept, Concept) -> Bool) -> List<Id> {
   var listed = Set<Id>(), pending: List<Id> = [start]
   while pending.pop() is some(id) {
     if listed.has(id) { continue }
     listed.add(id)
     parent = @budget.concepts[id]
+    if not parent.is_composite() { continue }
     for _, line in reverse parent.lines {
       if line.concept is some(part) and follows(parent, @budget.concepts[part]) {
         pending.push(part)

@@ -23,7 +23,7 @@ pub fn text(estimate: Estimate, start: Id, edit problems: Problems) -> Text {
 
 // An item with no lines still has indirect costs to explain.
 fn needs_table(parent: Concept, part: Concept) -> Bool {
-  part.kind is not :percentage(_) and (parent.is_chapter() or not part.lines.is_empty())
+  part.kind is not :percentage(_) and (parent.is_chapter() or part.is_composite())
 }
 
 fn section(estimate: Estimate, id: Id, roles: Roles) -> Text {
@@ -50,12 +50,12 @@ fn add_prices(edit table: Table, estimate: Estimate, id: Id, roles: Roles) {
   terms = estimate.budget.terms
   total = estimate.costs[id].total
   per_unit = if concept.unit.is_empty() { "" } else { " per {concept.unit}" }
-  table.add([], if concept.lines.is_empty() { "Stated price" } else { "Sum" }, [figure(total)])
+  table.add([], if concept.is_composite() { "Sum" } else { "Stated price" }, [figure(total)])
 
   // Both prices of a decomposition start from its direct cost. A stated price only becomes one in a
   // chapter.
   item = total.map(known => pricing.item_price(concept, known, terms))
-  if not concept.lines.is_empty() { add_direct_cost(edit table, item?.direct, total) }
+  if concept.is_composite() { add_direct_cost(edit table, item?.direct, total) }
   if roles.is_ingredient {
     price = estimate.price_of(id, in_chapter: false)
     table.add([], "Price{per_unit} as an ingredient", [figure(price)])
@@ -63,7 +63,7 @@ fn add_prices(edit table: Table, estimate: Estimate, id: Id, roles: Roles) {
   }
 
   // What nothing uses, as in a price book, is shown as it would be billed.
-  if concept.lines.is_empty() { add_direct_cost(edit table, item?.direct, total) }
+  if not concept.is_composite() { add_direct_cost(edit table, item?.direct, total) }
   if not terms.indirect_percent.is_zero() {
     rate = "{terms.indirect_percent.text()}%"
     table.add([], "Indirect costs", [rate, figure(item?.direct), figure(item?.indirect)])

@@ -110,6 +110,8 @@ proof fn same_total(before: Estimate, after: Estimate, quotes: [Quote], id: Id, 
   require every part in parts { has_same_total(before, after, part) }
   claim has_same_total(before, after, id)
 
+  if before.budget.concepts[id].quote is not none { return }
+
   count = before.costs[id].rows.size
   same_rows(before, after, quotes, id, range_list(0, count), parts, count)
   same_shares(before.costs[id].rows, after.costs[id].rows, "")

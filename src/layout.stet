@@ -67,10 +67,13 @@ pub fn Table.text(self) -> Text {
   unicode.format_table(@rows, alignments)
 }
 
-// A row for each line of a concept's decomposition. The caller adds the totals.
+// A row for each line that a concept's price comes from. The caller adds the totals.
 pub fn lines_table(estimate: Estimate, id: Id, shows_factors: Bool = false) -> Table {
   var table = Table(["Code", "Unit"], "Description", ["Quantity", "Price", "Amount"])
-  for at, line in estimate.budget.concepts[id].lines {
+  concept = estimate.budget.concepts[id]
+  if not concept.is_composite() { return table }
+
+  for at, line in concept.lines {
     add_line(edit table, estimate, line, estimate.costs[id].rows[at])
     if shows_factors and factor_note(line, estimate.budget.terms.precision) is some(note) {
       table.add([], note, [])

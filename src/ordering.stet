@@ -2,7 +2,8 @@
 // parts come first, and the proof of every price depends on that.
 import ./budget { Budget, Id, Line }
 
-// `founded` has each concept after its parts. The rest are on a cycle, or depend on one.
+// `founded` has each concept after its parts, except that a quoted one needs none of them. The rest
+// are on a cycle, or depend on one.
 pub data Order { founded: List<Id>, circular: List<Id> }
 
 pub fn parts_first(budget: Budget) -> Order {
@@ -22,7 +23,8 @@ pub fn parts_first(budget: Budget) -> Order {
   // Each concept checks its lines from the last. At a part that isn't placed yet, it waits.
   count = budget.concepts.size
   var founded = List<Id>(), is_placed = List.filled(count, false)
-  var unchecked: List<Size> = budget.concepts.map(concept => concept.lines.size)
+  var unchecked: List<Size> =
+    budget.concepts.map(concept => if concept.is_composite() { concept.lines.size } else { 0 })
   var waiting_for = List.filled(count, List<Id>())
   var pending: List<Id> = List.filled_by(count, id => id)
   while not pending.is_empty() {
@@ -31,8 +33,12 @@ pub fn parts_first(budget: Budget) -> Order {
 
     // The parts of the lines that have been checked are all placed.
     invariant every id, concept in budget.concepts {
-      unchecked[id] <= concept.lines.size and every at in unchecked[id]..concept.lines.size {
-        if needed_part(budget, concept.lines[at]) is some(part) { is_placed[part] }
+      if concept.is_composite() {
+        unchecked[id] <= concept.lines.size and every at in unchecked[id]..concept.lines.size {
+          if needed_part(budget, concept.lines[at]) is some(part) { is_placed[part] }
+        }
+      } else {
+        unchecked[id] == 0
       }
     }
 
@@ -79,13 +85,14 @@ pub fn needed_part(budget: Budget, line: Line) -> Id? {
 // The terms of the claims.
 
 pub spec fn needs_only(budget: Budget, id: Id, parts: [Id]) -> Bool {
-  id < budget.concepts.size and every line in budget.concepts[id].lines {
+  concept = budget.concepts.get(id) else return false
+  concept.quote is not none or every line in concept.lines {
     if needed_part(budget, line) is some(part) { parts.has(part) } else { true }
   }
 }
 
 pub spec fn needs_one_of(budget: Budget, id: Id, parts: [Id]) -> Bool {
-  id < budget.concepts.size and any line in budget.concepts[id].lines {
-    needed_part(budget, line) is some(part) and parts.has(part)
-  }
+  concept = budget.concepts.get(id) else return false
+  concept.quote is none
+    and any line in concept.lines { needed_part(budget, line) is some(part) and parts.has(part) }
 }

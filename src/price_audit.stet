@@ -12,7 +12,6 @@ pub fn check(
   concept: Concept,
   roles: Roles,
   cost: Breakdown,
-  has_quotes: Bool,
   edit problems: Problems,
 ) {
   :given(stated) = concept.price else return
@@ -30,7 +29,7 @@ pub fn check(
     return
   }
 
-  if has_quotes { return }  // They put the file's stated prices out of date.
+  if budget.has_quotes { return }  // They put the file's stated prices out of date.
 
   taken = prices_taken(concept, roles, total, budget.terms)
   if taken.any(price => stated.rounds_to(price)) { return }

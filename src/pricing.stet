@@ -8,7 +8,8 @@ import ./ordering { Order, needs_only }
 import ./terms { Precision, Terms }
 
 // Returns each concept's breakdown, by its id. A concept with no lines has no rows, and its total
-// is the price that the file states.
+// is the price that the file states. A quoted concept's total is its quote, and its rows are only
+// there to be checked.
 pub fn price_all(budget: Budget) -> List<Breakdown> {
   claim result.size == budget.concepts.size
   claim every id, concept in budget.concepts { is_cost_of(result[id], budget, concept, result) }
@@ -24,12 +25,12 @@ pub fn price_all(budget: Budget) -> List<Breakdown> {
     }
   }
 
-  var costs = List.filled(budget.concepts.size, Breakdown { rows: [], total: none })
+  var costs = budget.concepts.map(concept => Breakdown { rows: [], total: concept.quote })
   Order { founded, circular } = ordering.parts_first(budget)
   for at, id in founded {
+    invariant has_quoted_totals(budget, costs)
     invariant every done in founded[..at] {
-      is_cost_of(costs[done], budget, budget.concepts[done], costs)
-        and needs_only(budget, done, founded[..at])
+      is_settled(budget, done, costs) and needs_only(budget, done, founded[..at])
     }
 
     // The next loop relies on these still having no total.
@@ -42,19 +43,14 @@ pub fn price_all(budget: Budget) -> List<Breakdown> {
       }
     }
 
-    costs[id] = cost_of(budget, budget.concepts[id], costs)
+    if budget.concepts[id].quote is none { costs[id] = cost_of(budget, budget.concepts[id], costs) }
   }
 
   // Each of these finds a part with no total, and so has none itself. It still has rows to show.
   for at, id in circular {
-    invariant every done in founded {
-      is_cost_of(costs[done], budget, budget.concepts[done], costs)
-    }
-
-    invariant every done in circular[..at] {
-      is_cost_of(costs[done], budget, budget.concepts[done], costs)
-    }
-
+    invariant has_quoted_totals(budget, costs)
+    invariant every done in founded { is_settled(budget, done, costs) }
+    invariant every done in circular[..at] { is_settled(budget, done, costs) }
     invariant every other in circular { costs[other].total is none }
     invariant every group: List<Id> {
       if is_unfounded(budget, group) {
@@ -65,23 +61,44 @@ pub fn price_all(budget: Budget) -> List<Breakdown> {
     costs[id] = cost_of(budget, budget.concepts[id], costs)
   }
 
+  // A quoted concept's rows come last, since its parts may depend on it. No total changes here.
+  for id, concept in budget.concepts {
+    invariant has_quoted_totals(budget, costs)
+    invariant every other in 0..costs.size { is_settled(budget, other, costs) }
+    invariant every done in 0..id {
+      is_cost_of(costs[done], budget, budget.concepts[done], costs)
+    }
+
+    invariant every group: List<Id> {
+      if is_unfounded(budget, group) {
+        every member in group { costs[member].total is none }
+      }
+    }
+
+    if concept.quote is not none { costs[id].rows = cost_of(budget, concept, costs).rows }
+  }
+
   proof sound_groups_have_totals(budget, costs)
   costs
 }
 
-pub fn cost_of(budget: Budget, concept: Concept, costs: [Breakdown]) -> Breakdown {
+fn cost_of(budget: Budget, concept: Concept, costs: [Breakdown]) -> Breakdown {
   claim is_cost_of(result, budget, concept, costs)
   claim every line in concept.lines {
-    if lacks_price(budget, line, costs) { result.total is none }
+    if concept.quote is none and lacks_price(budget, line, costs) { result.total is none }
   }
 
   precision = budget.terms.precision
   places = if concept.is_chapter() { precision.chapter_amount } else { precision.line_amount }
   entries = concept.lines.map(line => entry_for(budget, concept, line, costs))
   var cost = breakdown.work_out(entries, places)
-  if concept.lines.is_empty() { cost.total = concept.price.number() }
-  if concept.is_damaged or concept.lines.any(line => budget.is_chapter_in_item(concept, line)) {
+  if concept.quote is not none {
+    cost.total = concept.quote
+  } else if concept.is_damaged
+      or concept.lines.any(line => budget.is_chapter_in_item(concept, line)) {
     cost.total = none
+  } else if concept.lines.is_empty() {
+    cost.total = concept.price.number()
   }
 
   cost
@@ -163,7 +180,7 @@ pub fn unit_price(concept: Concept, total: Number, in_chapter: Bool, terms: Term
   precision = terms.precision
   if concept.is_chapter() { return total.rounded(precision.chapter_amount) }
   if in_chapter { return item_price(concept, total, terms).price }
-  if concept.lines.is_empty() { return total.rounded(precision.simple_price) }
+  if not concept.is_composite() { return total.rounded(precision.simple_price) }
   total.rounded(precision.direct_cost).rounded(precision.compound_price)
 }
 
@@ -176,9 +193,8 @@ pub fn item_price(concept: Concept, total: Number, terms: Terms) -> ItemPrice {
     == result.direct.exact().plus(result.indirect.exact()).rounded(terms.precision.item_price)
 
   precision = terms.precision
-  direct = total.rounded(
-    if concept.lines.is_empty() { precision.item_price } else { precision.direct_cost }
-  )
+  direct =
+    total.rounded(if concept.is_composite() { precision.direct_cost } else { precision.item_price })
   indirect = direct.times(terms.indirect_percent.hundredth()).rounded(precision.line_amount)
   ItemPrice { direct, indirect, price: direct.plus(indirect).rounded(precision.item_price) }
 }

@@ -38,6 +38,11 @@ pub spec fn exact_or_one(figure: Figure) -> Exact? {
   }
 }
 
+// A quote is rounded as a stated price is.
+pub spec fn has_own_price(concept: Concept) -> Bool {
+  concept.quote is not none or concept.lines.is_empty()
+}
+
 pub spec fn exact_price(part: Concept, total: Exact, in_chapter: Bool, terms: Terms) -> Exact {
   precision = terms.precision
   direct = exact_direct_cost(part, total, precision)
@@ -45,7 +50,7 @@ pub spec fn exact_price(part: Concept, total: Exact, in_chapter: Bool, terms: Te
     total.rounded(precision.chapter_amount)
   } else if in_chapter {
     direct.plus(exact_indirect_cost(direct, terms)).rounded(precision.item_price)
-  } else if part.lines.is_empty() {
+  } else if has_own_price(part) {
     total.rounded(precision.simple_price)
   } else {
     direct.rounded(precision.compound_price)
@@ -53,7 +58,7 @@ pub spec fn exact_price(part: Concept, total: Exact, in_chapter: Bool, terms: Te
 }
 
 pub spec fn exact_direct_cost(item: Concept, total: Exact, precision: Precision) -> Exact {
-  total.rounded(if item.lines.is_empty() { precision.item_price } else { precision.direct_cost })
+  total.rounded(if has_own_price(item) { precision.item_price } else { precision.direct_cost })
 }
 
 pub spec fn exact_indirect_cost(direct: Exact, terms: Terms) -> Exact {
@@ -87,7 +92,9 @@ pub spec fn is_cost_of(
   }
 
   has_rows
-    and if concept.is_damaged or (not in_chapter and holds_chapter(budget, concept)) {
+    and if concept.quote is some(quoted) {
+      cost.total == quoted
+    } else if concept.is_damaged or (not in_chapter and holds_chapter(budget, concept)) {
       cost.total is none
     } else if not concept.lines.is_empty() {
       is_sum_of(cost.total, cost.rows, "", places)
@@ -115,18 +122,24 @@ pub spec fn part_price(budget: Budget, line: Line, in_chapter: Bool, costs: [Bre
   exact_price(try budget.concepts.get(id), total.exact(), in_chapter, budget.terms)
 }
 
-// Whether each concept in `group` uses a code that isn't defined, or another concept in the group.
+// Whether each concept in `group` has no quote, and uses an undefined code or another in the group.
 // Any cycle is such a group, as is a concept with a missing reference, and they still are with all
 // that depends on them added.
 pub spec fn is_unfounded(budget: Budget, group: [Id]) -> Bool {
   every id in group {
-    id < budget.concepts.size and any line in budget.concepts[id].lines {
-      if line.concept is some(part) { group.has(part) and takes_price(budget, part) } else { true }
-    }
+    budget.concepts.get(id) is some(concept)
+      and concept.quote is none
+      and any line in concept.lines {
+        if line.concept is some(part) {
+          group.has(part) and takes_price(budget, part)
+        } else {
+          true
+        }
+      }
   }
 }
 
-// Whether no concept in `group` has a fault, and each uses only percentages and concepts that come
+// Whether each concept in `group` is quoted, or has no fault and uses only percentages and concepts
 // before it. Whatever has no fault or cycle below it is in such a group, with its parts.
 pub spec fn is_sound(budget: Budget, group: [Id]) -> Bool {
   every at, id in group {
@@ -135,6 +148,8 @@ pub spec fn is_sound(budget: Budget, group: [Id]) -> Bool {
 }
 
 pub spec fn is_sound_given(budget: Budget, concept: Concept, parts: [Id]) -> Bool {
+  if concept.quote is not none { return true }
+
   not concept.is_damaged
     and (concept.kind is :root | :chapter or not holds_chapter(budget, concept))
     and (concept.price is :given(_) or not concept.lines.is_empty())

@@ -1,6 +1,6 @@
 // Prices from the command line, which take the place of the file's for one run.
 import printf
-import ./budget { Budget, Concept, Id }
+import ./budget { Budget, Id }
 import ./number { Number }
 
 // `code` may be a synonym, and `written` is the price as it was typed.
@@ -18,8 +18,7 @@ pub fn Quote.read(text: Str) -> Quote {
   Quote { code, price, written }
 }
 
-// Returns the quotes that were refused. The rest are applied even so, since the file's problems are
-// still reported, and a price that's been quoted mustn't be called missing.
+// Returns the quotes that were refused, and applies the rest even so.
 pub fn apply(edit budget: Budget, quotes: [Quote]) -> List<BadQuote> {
   claim result.is_empty() == are_acceptable(old budget, quotes)
   claim if result.is_empty() {
@@ -28,6 +27,7 @@ pub fn apply(edit budget: Budget, quotes: [Quote]) -> List<BadQuote> {
 
   claim differs_only_by(old budget, budget, quotes)
 
+  budget.has_quotes = not quotes.is_empty()
   var quoted = Set<Id>(), refused = List<BadQuote>()
   for at, quote in quotes {
     invariant differs_only_by(old budget, budget, quotes)
@@ -46,7 +46,7 @@ pub fn apply(edit budget: Budget, quotes: [Quote]) -> List<BadQuote> {
     }
 
     quoted.add(id)
-    set_price(edit budget.concepts[id], quote.price)
+    budget.concepts[id].quote = quote.price
   }
 
   refused
@@ -58,13 +58,6 @@ fn target(budget: Budget, code: Str, quoted: Set<Id>) -> Id {
   if concept.kind is not :cost { fail Fault.not_a_cost }
   if quoted.has(id) { fail Fault.repeated(concept.code) }
   id
-}
-
-// From here on, the concept is priced and reported like any other that has only a stated price.
-fn set_price(edit concept: Concept, price: Number) {
-  concept.price = :given(price)
-  concept.replaced_lines = replace(edit concept.lines, [])
-  concept.is_damaged = false
 }
 
 // What a report ends with. A `layout.paragraph` could wrap a quote's line.
@@ -96,9 +89,7 @@ pub spec fn are_acceptable(budget: Budget, quotes: [Quote]) -> Bool {
 pub spec fn is_applied(budget: Budget, quote: Quote) -> Bool {
   budget.find(quote.code) is some(id)
     and budget.concepts.get(id) is some(concept)
-    and concept.price == :given(quote.price)
-    and concept.lines.is_empty()
-    and not concept.is_damaged
+    and concept.quote == quote.price
 }
 
 pub spec fn differs_only_by(before: Budget, after: Budget, quotes: [Quote]) -> Bool {
