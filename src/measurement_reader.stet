@@ -5,7 +5,6 @@ import ./budget { Budget, Figure, Id }
 import ./formula { Formula }
 import ./measurement { Row, RowKind, Sheet }
 import ./problems { Problems }
-import ./reader { check_whole }
 import ./records { Field, Record }
 import ./sheet_audit
 
@@ -143,7 +142,7 @@ fn read_sheet(record: Record, edit problems: Problems) -> Sheet {
   source_line = record.line
   stated = Figure.read(record.field(3), "measured total", edit problems)
   var rows = record.field(4).groups(6).map(group => read_row(group, edit problems))
-  if not check_whole(record, edit problems) {
+  if not record.check_whole(edit problems) {
     rows.push(Row { kind: :unreadable, source_line })
   } else if stated is not :absent and not rows.any(row => row.is_measure()) {
     rows.push(Row { kind: :lump(stated), source_line })

@@ -92,13 +92,6 @@ fn warn_of_skipped(all: [Record], edit problems: Problems) {
   }
 }
 
-// Reports a record that breaks off within the fields that matter.
-pub fn check_whole(record: Record, edit problems: Problems) -> Bool {
-  if not record.breaks_off() { return true }
-  problems.error(record.line, "the ~{record.letter} record breaks off without a closing |")
-  false
-}
-
 // ~V | owner | version | program | heading | character set | comment | kind of information |
 fn check_purpose(record: Record, edit problems: Problems) {
   kind = match record.field(7).text {
@@ -113,7 +106,7 @@ fn check_purpose(record: Record, edit problems: Problems) {
 
 // ~C | code \ synonyms | unit | summary | prices | dates | type |
 fn define(edit budget: Budget, record: Record, edit problems: Problems) {
-  is_whole = check_whole(record, edit problems)
+  is_whole = record.check_whole(edit problems)
   codes = codes_in(record)
   code = codes.first()?.text else return problems.error(record.line, "the ~C record has no code")
   id = find_or_add(edit budget, code, record.line, edit problems)
@@ -178,7 +171,7 @@ fn update(edit text: Text, field: Field) {
 fn describe(edit budget: Budget, record: Record, edit problems: Problems) {
   code = record.field(1).text
   if record.breaks_off() {
-    problems.warn(record.line, "skipped a ~T record that breaks off without a closing |")
+    problems.warn(record.line, "skipped a ~T record that {records.how_it_breaks_off}")
   } else if budget.find(code) is some(id) {
     update(edit budget.concepts[id].description, record.field(2))
   } else {
@@ -188,7 +181,7 @@ fn describe(edit budget: Budget, record: Record, edit problems: Problems) {
 
 // ~D | parent | child \ factor \ yield \ … |, which replaces the parent's lines. ~Y adds to them.
 fn decompose(edit budget: Budget, record: Record, edit problems: Problems) {
-  var is_whole = check_whole(record, edit problems)
+  var is_whole = record.check_whole(edit problems)
   code = record.field(1).text
   id = budget.find(code) else return problems.error(
     record.line,

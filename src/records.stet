@@ -1,5 +1,6 @@
 // The format's syntax. A record begins with `~` and a letter, each of its fields ends with `|`, and
 // `\` separates a field's subfields. Blanks and line breaks around those marks mean nothing.
+import ./problems { Problems }
 
 // A field or a subfield, and the line of the file on which its text begins.
 pub data Field { text: Str, line: Int }
@@ -65,6 +66,18 @@ pub fn Record.breaks_off(self) -> Bool {
     "D" | "Y" => @is_cut_within(if @field(2).groups(3).is_empty() { 3 } else { 2 })
     else => false
   }
+}
+
+// What every message says of such a record.
+pub const how_it_breaks_off = "breaks off without a closing |"
+
+pub fn Record.break_message(self) -> Text { "the ~{@letter} record {how_it_breaks_off}" }
+
+// Returns false, with an error, if the record breaks off.
+pub fn Record.check_whole(self, edit problems: Problems) -> Bool {
+  if not @breaks_off() { return true }
+  problems.error(@line, @break_message())
+  false
 }
 
 // The line of a file's last `~`, unless the file ends with `|`, as a whole one does.

@@ -36,7 +36,7 @@ pub data Terms {
 // Every figure depends on this record, so any fault in it makes the file unreadable.
 pub fn read(record: Record) -> Terms {
   if record.breaks_off() {
-    fail Unreadable { line: record.line, message: "the ~K record breaks off without a closing |" }
+    fail Unreadable { line: record.line, message: record.break_message() }
   }
 
   older = read_group(record.field(1), size: 8)
