@@ -7,7 +7,7 @@ import ./breakdown { Row }
 import ./budget { Concept, Id, Line }
 import ./estimate { Estimate }
 import ./number { Number }
-import ./terms { Precision }
+import ./terms { Precision, Terms }
 
 const description_width = 44
 const paragraph_width = 90
@@ -119,4 +119,23 @@ fn factor_note(line: Line, precision: Precision) -> Text? {
 fn percent(rate: Number?) -> Text {
   known = rate else return "?"
   Number { units: known.units, places: known.places - 2 }.text() + "%"
+}
+
+pub fn total_label(terms: Terms) -> Text {
+  if terms.currency.is_empty() { "TOTAL" } else { "TOTAL ({terms.currency})" }
+}
+
+pub fn remarks_on_total(estimate: Estimate, chapter: Id) -> List<Text> {
+  var found = List<Text>()
+  if estimate.budget.terms.has_markups {
+    found.push(
+      "The total leaves out the overheads, profit, discount and VAT that the file declares."
+    )
+  }
+
+  if estimate.costs[chapter].total is none {
+    found.push("NOT PRICED: each figure shown as ? depends on an error in the file.")
+  }
+
+  found
 }

@@ -7,6 +7,7 @@ import ./bill
 import ./budget { Id }
 import ./estimate { Estimate }
 import ./expansion
+import ./job
 import ./problems { Problems, Unreadable }
 import ./quoting { BadQuote, Quote }
 import ./resources
@@ -55,7 +56,7 @@ fn body_for(command: Command, estimate: Estimate, edit problems: Problems) -> Te
     :bill(_, _) => bill.text(estimate, edit problems)
     :expand(_, code, _) => expansion.text(estimate, find(estimate, code), edit problems)
     :measure(_, code) => takeoff.text(estimate.budget, find(estimate, code))
-    :resources(_, none, _) => resources.text(estimate, bill.whole_job(estimate, edit problems).0)
+    :resources(_, none, _) => resources.text(estimate, job.find(estimate, edit problems).root)
     :resources(_, some(code), _) =>
       resources.text(estimate, find_chapter(estimate, code, edit problems))
   }

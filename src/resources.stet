@@ -1,8 +1,7 @@
 // The labor, machines and materials that a job needs: a table for each, and then a summary.
-import ./bill
 import ./budget { Budget, Id }
 import ./estimate { Estimate }
-import ./layout { Table, figure, heading, paragraph }
+import ./layout { Table, figure, heading, paragraph, remarks_on_total, total_label }
 import ./listing { Section }
 
 pub fn text(estimate: Estimate, chapter: Id) -> Text {
@@ -21,9 +20,9 @@ pub fn text(estimate: Estimate, chapter: Id) -> Text {
   }
 
   total = estimate.price_of(chapter, in_chapter: true)
-  summary.add([], bill.total_label(budget.terms), [figure(total)])
+  summary.add([], total_label(budget.terms), [figure(total)])
   pieces.push("Summary\n" + summary.text())
-  pieces.append(bill.remarks_on_total(estimate, chapter).map(remark => paragraph(remark)))
+  pieces.append(remarks_on_total(estimate, chapter).map(remark => paragraph(remark)))
   pieces.join("\n")
 }
 
