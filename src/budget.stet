@@ -93,7 +93,7 @@ pub fn Figure.number(self) -> Number? {
 // The # that marks a chapter, and the ## that marks the root, are optional in a reference.
 pub fn without_marks(code: Str) -> Str { code.trim_suffix("#").trim_suffix("#") }
 
-// % and & are priced alike. They differ only in lists of materials.
+// % and & are treated alike, so a & adds no waste to the quantities of resources.
 pub fn find_percent_sign(code: Str) -> Size? { code.find_in(ascii_set("%&")) }
 
 pub fn kind_of(code: Str) -> Kind {

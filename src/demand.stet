@@ -38,7 +38,7 @@ pub fn of(estimate: Estimate, chapter: Id) -> Demand? {
   // from its lines with no rounding. The resources that are listed are worth just that much. So
   // with 1 for one resource and 0 for the rest, its quantity is the sum over all its routes.
   claim if result is some(demand) {
-    places = line_places(estimate) * estimate.costs.size
+    places = most_places(estimate) * estimate.costs.size
     demand.resources.all(need => need.quantity.places <= places) and every values: List<Integer> {
       if is_valuation(estimate, values) {
         demand.resources.sum(need => worth(need, values, places))
@@ -52,7 +52,7 @@ pub fn of(estimate: Estimate, chapter: Id) -> Demand? {
   var demand = Demand {}, pending = Map<Id, Need>()
   add_use(edit pending, Need { id: chapter, quantity: Number.whole(1), is_ingredient: false })
   order = ordering.parts_first(estimate.budget)
-  spec step = line_places(estimate)
+  spec step = most_places(estimate)
   spec places = step * estimate.costs.size
   prove pricing.is_unfounded(estimate.budget, order.circular)
   prove order.founded.size <= estimate.costs.size by {
@@ -109,14 +109,14 @@ fn break_down(estimate: Estimate, id: Id, quantity: Number, edit pending: Map<Id
   }
 
   claim every places: Int {
-    if fits(old pending, places) and quantity.places + line_places(estimate) <= places {
+    if fits(old pending, places) and quantity.places + most_places(estimate) <= places {
       fits(pending, places)
     }
   }
 
   claim every places: Int, values: List<Integer> {
     if fits(old pending, places)
-        and quantity.places + line_places(estimate) <= places
+        and quantity.places + most_places(estimate) <= places
         and is_valuation(estimate, values) {
       pending_worth(pending, values, places)
         == pending_worth(old pending, values, places)
@@ -125,7 +125,7 @@ fn break_down(estimate: Estimate, id: Id, quantity: Number, edit pending: Map<Id
   }
 
   parent = estimate.budget.concepts[id]
-  spec step = line_places(estimate)
+  spec step = most_places(estimate)
   for at, line in parent.lines {
     invariant every key, _ in pending {
       (old pending).has(key) or any done in parent.lines {
@@ -206,7 +206,7 @@ pub fn known(figure: Number?) -> Number { figure else panic("no figure below a t
 // The terms of the claims.
 
 // The most decimals that a line's quantity can have.
-pub spec fn line_places(estimate: Estimate) -> Int {
+pub spec fn most_places(estimate: Estimate) -> Int {
   precision = estimate.budget.terms.precision
   max(precision.yield, max(precision.chapter_quantity, precision.measured))
 }
@@ -220,7 +220,7 @@ pub spec fn value_of(values: [Integer], id: Id) -> Int {
 pub spec fn is_valuation(estimate: Estimate, values: [Integer]) -> Bool {
   every id, concept in estimate.budget.concepts {
     if concept.is_composite() and estimate.costs[id].total is not none {
-      value_of(values, id) * big.power(10, line_places(estimate))
+      value_of(values, id) * big.power(10, most_places(estimate))
         == lines_worth(estimate, values, id, concept.lines.size)
     }
   }
@@ -236,7 +236,7 @@ pub spec fn line_worth(estimate: Estimate, values: [Integer], id: Id, at: Int) -
   part = estimate.budget.concepts.get(id)?.lines.get(at)?.concept else return 0
   quantity = estimate.costs.get(id)?.rows.get(at)?.quantity else return 0
   if not pricing.takes_price(estimate.budget, part) { return 0 }
-  quantity.units_at(line_places(estimate)) * value_of(values, part)
+  quantity.units_at(most_places(estimate)) * value_of(values, part)
 }
 
 // Figures have different decimals, so the claims count them all in 10^-`places`.

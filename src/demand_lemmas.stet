@@ -25,7 +25,7 @@ spec fn scaled_lines(
 ) -> Int {
   opaque
 
-  quantity.units_at(places - line_places(estimate)) * lines_worth(estimate, values, id, count)
+  quantity.units_at(places - most_places(estimate)) * lines_worth(estimate, values, id, count)
 }
 
 proof fn use_is_worth_its_line(estimate: Estimate, id: Id, at: Size, quantity: Number, use: Need) {
@@ -33,14 +33,14 @@ proof fn use_is_worth_its_line(estimate: Estimate, id: Id, at: Size, quantity: N
   require ordering.needed_part(estimate.budget, estimate.budget.concepts[id].lines[at]) == use.id
   require estimate.costs[id].rows[at].quantity is some(stated)
     and use.quantity.exact() == quantity.exact().times(stated.exact())
-  claim use.quantity.places <= quantity.places + line_places(estimate)
+  claim use.quantity.places <= quantity.places + most_places(estimate)
   claim every places: Int, values: List<Integer> {
-    if quantity.places + line_places(estimate) <= places {
+    if quantity.places + most_places(estimate) <= places {
       scaled_lines(estimate, values, id, at + 1, quantity, places)
         == scaled_lines(estimate, values, id, at, quantity, places) + worth(use, values, places)
     }
   } by {
-    step = line_places(estimate)
+    step = most_places(estimate)
     if quantity.places + step <= places and estimate.costs[id].rows[at].quantity is some(per_unit) {
       product_at(quantity, per_unit, use.quantity, places - step, step)
       prove worth(use, values, places)
@@ -53,12 +53,12 @@ proof fn lines_are_worth_their_parent(estimate: Estimate, id: Id, quantity: Numb
   require id < estimate.costs.size, estimate.costs[id].total is not none
   require estimate.budget.concepts[id].is_composite()
   claim every places: Int, values: List<Integer> {
-    if quantity.places + line_places(estimate) <= places and is_valuation(estimate, values) {
+    if quantity.places + most_places(estimate) <= places and is_valuation(estimate, values) {
       scaled_lines(estimate, values, id, estimate.budget.concepts[id].lines.size, quantity, places)
         == quantity.units_at(places) * value_of(values, id)
     }
   } by {
-    step = line_places(estimate)
+    step = most_places(estimate)
     if quantity.places + step <= places and is_valuation(estimate, values) {
       more_places(quantity, places - step, step)
     }

@@ -9,12 +9,12 @@ import ./records { Field, Record }
 import ./sheet_audit
 
 // A line of a decomposition.
-data Place { parent: Id, at: Size }
+data Location { parent: Id, at: Size }
 
-data Places {
+data LineIndex {
   // The lines that have each parent's and child's code, in the order of their parents. A record
   // needn't name a parent, so every chapter's lines are also listed under none.
-  by_codes: Map<(Text?, Text), List<Place>> = Map(),
+  by_codes: Map<(Text?, Text), List<Location>> = Map(),
   chapters: List<Id> = [],
   roots: List<Id> = [],
 }
@@ -22,85 +22,98 @@ data Places {
 // The audit only sees the sheets that end up on a line. Each of the rest is checked as it's
 // dropped.
 pub fn attach_all(edit budget: Budget, all: [Record], edit problems: Problems) {
-  places = index_places(budget)
+  index = index_lines(budget)
   for record in all {
     if record.letter is not "M" | "N" { continue }
 
     sheet = read_sheet(record, edit problems)
-    if locate(edit budget, places, record, edit problems) is some(place) {
-      attach(edit budget, place, sheet, adds: record.letter == "N", edit problems)
+    if locate(edit budget, index, record, edit problems) is some(location) {
+      attach(edit budget, location, sheet, adds: record.letter == "N", edit problems)
     } else {
       sheet_audit.report_unsolved(sheet, :unused, edit problems)
     }
   }
 }
 
-fn index_places(budget: Budget) -> Places {
-  var places = Places {}
+fn index_lines(budget: Budget) -> LineIndex {
+  var index = LineIndex {}
   for parent, concept in budget.concepts {
-    if concept.is_chapter() { places.chapters.push(parent) }
-    if concept.kind is :root { places.roots.push(parent) }
+    if concept.is_chapter() { index.chapters.push(parent) }
+    if concept.kind is :root { index.roots.push(parent) }
     for at, line in concept.lines {
-      places.by_codes.get_or_insert((concept.code, line.code), []).push(Place { parent, at })
+      index.by_codes.get_or_insert((concept.code, line.code), []).push(Location { parent, at })
       if concept.is_chapter() {
-        places.by_codes.get_or_insert((none, line.code), []).push(Place { parent, at })
+        index.by_codes.get_or_insert((none, line.code), []).push(Location { parent, at })
       }
     }
   }
 
-  places
+  index
 }
 
 // If no line can be found, some quantity may be wrong. So the concepts that the record may have
 // been meant for lose their prices.
-fn locate(edit budget: Budget, places: Places, record: Record, edit problems: Problems) -> Place? {
+fn locate(
+  edit budget: Budget,
+  index: LineIndex,
+  record: Record,
+  edit problems: Problems,
+) -> Location? {
   codes = record.field(1).subfields()
   names_parent = codes.size > 1 and not codes[0].text.is_empty()
   parent: Text? = if names_parent { budget.main_code(codes[0].text) } else { none }
   child = budget.main_code(codes.last()?.text else "")
-  candidates = places.by_codes.get((parent, child)) else {
+  candidates = index.by_codes.get((parent, child)) else {
     where_sought = if parent is some(code) { "\"{code}\"" } else { "any chapter" }
     problems.error(
       record.line,
       "missing reference: \"{child}\" is measured but isn't a line of {where_sought}",
     )
-    mark_damaged(edit budget, suspects(budget, places, parent, child))
+    mark_damaged(edit budget, suspects(budget, index, parent, child))
     return none
   }
 
-  if choose(budget, places, candidates, record.field(2).subfields()) is some(place) { return place }
+  if choose(budget, index, candidates, record.field(2).subfields()) is some(location) {
+    return location
+  }
+
   problems.error(
     record.line,
     "{child} is on several lines, and the position doesn't say which is measured",
   )
-  mark_damaged(edit budget, candidates.map(place => place.parent))
+  mark_damaged(edit budget, candidates.map(location => location.parent))
   none
 }
 
 // Either code may be the wrong one. If neither leads anywhere, any chapter may have been meant.
-fn suspects(budget: Budget, places: Places, parent: Text?, child: Str) -> List<Id> {
-  var found: List<Id> = places.by_codes.get((none, child))?.map(place => place.parent) else []
+fn suspects(budget: Budget, index: LineIndex, parent: Text?, child: Str) -> List<Id> {
+  var found: List<Id> = index.by_codes.get((none, child))?.map(location => location.parent) else []
   if parent is some(code) and budget.find(code) is some(id) { found.push(id) }
-  if found.is_empty() { places.chapters } else { found }
+  if found.is_empty() { index.chapters } else { found }
 }
 
 // The positions lead from the root down to a line, and only matter if a code repeats. Among the
 // lines of one parent, the last of them is enough.
-fn choose(budget: Budget, places: Places, candidates: [Place], positions: [Field]) -> Place? {
+fn choose(
+  budget: Budget,
+  index: LineIndex,
+  candidates: [Location],
+  positions: [Field],
+) -> Location? {
   if candidates.size == 1 { return candidates[0] }
 
   var parent = candidates[0].parent
   last = try positions.last()
   if candidates[candidates.size - 1].parent != parent {
-    [root] = places.roots else return none
+    [root] = index.roots else return none
     parent = root
     for position in positions[..positions.size - 1] {
       parent = try (try budget.concepts[parent].lines.get(try index_of(position))).concept
     }
   }
 
-  place = Place { parent, at: try index_of(last) }
-  if candidates.has(place) { place } else { none }
+  location = Location { parent, at: try index_of(last) }
+  if candidates.has(location) { location } else { none }
 }
 
 // A position counts a parent's lines from 1.
@@ -112,18 +125,18 @@ fn mark_damaged(edit budget: Budget, ids: [Id]) {
 
 fn attach(
   edit budget: Budget,
-  place: Place,
+  location: Location,
   take sheet: Sheet,
   adds: Bool,
   edit problems: Problems,
 ) {
-  if budget.concepts[place.parent].lines[place.at].concept is some(id)
+  if budget.concepts[location.parent].lines[location.at].concept is some(id)
       and budget.concepts[id].kind is :percentage(_) {
     problems.warn(sheet.source_line, "skipped the measurement of a percentage")
     return sheet_audit.report_unsolved(sheet, :unused, edit problems)
   }
 
-  edit line = budget.concepts[place.parent].lines[place.at]
+  edit line = budget.concepts[location.parent].lines[location.at]
   if edit line.sheet is some(earlier) {
     if adds {
       earlier.rows.append(sheet.rows)

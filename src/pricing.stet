@@ -127,8 +127,7 @@ fn entry_for(budget: Budget, parent: Concept, line: Line, costs: [Breakdown]) ->
   Entry { code: line.code, quantity: quantity(line, parent, precision), basis: :unit_price(price) }
 }
 
-// The decimals of a line's factor and of its yield.
-fn line_places(parent: Concept, precision: Precision) -> (Size, Size) {
+fn factor_and_yield_places(parent: Concept, precision: Precision) -> (Size, Size) {
   if parent.is_chapter() {
     return (precision.chapter_quantity, precision.chapter_quantity)
   }
@@ -139,7 +138,7 @@ fn line_places(parent: Concept, precision: Precision) -> (Size, Size) {
 fn quantity(line: Line, parent: Concept, precision: Precision) -> Number? {
   claim exact(result) == exact_quantity(line, parent.is_chapter(), precision)
 
-  (factor_places, places) = line_places(parent, precision)
+  (factor_places, places) = factor_and_yield_places(parent, precision)
   yield = if line.measurement() is some(sheet) {
     // A measured total has had its own rounding, which a coarser one for yields mustn't undo.
     (try sheet.tally(precision).total).rounded(max(places, precision.measured))
@@ -155,7 +154,7 @@ fn quantity(line: Line, parent: Concept, precision: Precision) -> Number? {
 fn rate(line: Line, parent: Concept, precision: Precision) -> Number? {
   claim exact(result) == exact_rate(line, parent.is_chapter(), precision)
 
-  (factor_places, places) = line_places(parent, precision)
+  (factor_places, places) = factor_and_yield_places(parent, precision)
   yield = (try line.yield.number()).rounded(places + 2)
   with_factor(yield, line.factor, factor_places)
 }

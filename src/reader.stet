@@ -23,6 +23,8 @@ pub fn read(bytes: [u8], edit problems: Problems) -> Budget {
   }
 
   warn_of_skipped(all, edit problems)
+  warn_of_repeated_terms(all, edit problems)
+  warn_of_alternative_prices(all, edit problems)
   var budget = Budget {}
   for record in all {
     if record.letter == "V" { check_purpose(record, edit problems) }
@@ -76,13 +78,17 @@ fn warn_of_skipped(all: [Record], edit problems: Problems) {
     others = if lines.size == 1 { "" } else { ", and {lines.size - 1} more like it" }
     problems.warn(lines[0], "skipped an unsupported ~{letter} record{others}")
   }
+}
 
+fn warn_of_repeated_terms(all: [Record], edit problems: Problems) {
   for index, record in all.filter(record => record.letter == "K") {
     if index > 0 {
       problems.warn(record.line, "this record replaces an earlier ~K record")
     }
   }
+}
 
+fn warn_of_alternative_prices(all: [Record], edit problems: Problems) {
   first_with_several = all.first_where(record => {
     record.letter == "C" and record.field(4).subfields().size > 1
   })
