@@ -1,7 +1,51 @@
 # bc3
 
-Reads a Spanish FIEBDC-3 (BC3) construction budget, and prints a priced bill of quantities in exact
-decimals. Build it with `stet build`, which writes tmp/main, and try the example:
+Spanish construction estimators exchange budgets as FIEBDC-3 files, which are also called BC3 files. This
+program reads one and prints its bill of quantities, which lists the work with its quantities, prices and
+amounts. It calculates in exact decimals, and rounds only as the file declares.
+
+## A first bill
+A budget is made of a few kinds of thing:
+- A **concept** is anything that has a code, such as a wall, a brick or an hour of labor. A `~C` record
+  gives its code, unit and description, and may state its price. Any further codes are its synonyms.
+- A **decomposition** says how much of other concepts goes into one unit of a concept. It's a `~D` record.
+  Each of its **lines** has a code, a factor and a yield, and the line's quantity is factor × yield.
+- A **chapter** is a concept that groups work, and its code ends with `#`. The **root** is the chapter
+  that holds the whole job, and its code ends with `##`.
+- An **item** is a piece of work that's directly in a chapter. An **ingredient** is a concept that goes
+  into an item, or into another ingredient. One concept can be both.
+- A **measurement** is a sheet of rows that works a line's quantity out from counts and dimensions. It's a
+  `~M` record.
+
+The file examples/wall.bc3 holds this budget:
+
+    ~C|JOB##||Garden wall|
+    ~C|WALL|m2|Brick wall|
+    ~C|GATE|u|Gate|200|
+    ~C|MASON|h|Mason|20||1|
+    ~C|BRICK|u|Brick|0.20||3|
+    ~D|JOB|WALL\1\10\GATE\1\1\|
+    ~D|WALL|MASON\1\0.5\BRICK\1\50\|
+
+Its items are 10 m2 of wall and a gate. The gate has a stated price. The wall's price comes from its
+ingredients, which are half an hour of a mason and 50 bricks for each m2. To build the program and bill
+this job, run these commands in the project's folder:
+
+    stet build
+    tmp/main bill examples/wall.bc3
+
+The second one prints the bill:
+
+    Bill of quantities for JOB: Garden wall
+
+    Summary
+    Code  Unit  Description  Quantity   Price  Amount
+    WALL  m2    Brick wall     10.000   20.00  200.00
+    GATE  u     Gate            1.000  200.00  200.00
+                TOTAL                          400.00
+
+## The commands
+A larger example has chapters, measurements and a percentage, so you can try every command on it:
 
     tmp/main bill examples/garage.bc3            # each chapter's items, and the total
     tmp/main expand examples/garage.bc3 MURO     # how a price arose, down to its simple parts
@@ -16,13 +60,15 @@ on an error is printed as `?`, and the rest are still priced. If it's unclear wh
 a measurement belongs, the totals of chapters become `?`, but their items' figures are shown without
 it. Some errors in a `~C`'s codes leave no `?`, so check the exit code before you rely on a figure.
 
-The exit code is 0 if there were only warnings, 1 if the file has an error anywhere, 2 for a wrong
+The exit code is 0 if there were only warnings, and 1 if the file has an error anywhere. It's 2 for a wrong
 command, a bad quote, an unknown code, a code that should be a chapter's and isn't, or a file that can't
-be opened, and 3 if output was lost.
+be opened. It's 3 if the report couldn't be written.
+
+The sections below give the main rules, and NOTES.md has the finer ones.
 
 ## How it prices
-Each stage is rounded to the decimals that the `~K` record declares, with halves away from zero. The
-record's third field prevails over its first.
+Each stage is rounded to the decimals that the `~K` record declares, with halves away from zero. The table
+gives the format's name for each count of decimals. The record's third field prevails over its first.
 
 | Stage | Third field | First field | Default |
 |-|-|-|-|
@@ -42,8 +88,8 @@ other percentages. So `MO%AUX` covers `MOOF`, and `%AUX` covers everything above
 decides: `~C|AUX\%AUX|` is an ordinary part, even on a line that calls it `%AUX`, and gets a warning.
 
 A decomposition prevails over a stated price, and measurements over a stated quantity, with a warning
-where they differ. The indirect costs of `~K` are added to each item of a chapter. An item that contains
-a chapter, as when a chapter's code lacks its `#`, is an error.
+where they differ. `~K` may declare a percentage of indirect costs, which is added to each item of a
+chapter. An item that contains a chapter, as when a chapter's code lacks its `#`, is an error.
 
 ## Resources
 `resources` breaks the job down to the concepts that have no lines, and adds up the quantity of each.
@@ -51,9 +97,10 @@ The type in a `~C` chooses its table: 1 is Labor, 2 Machinery, 3 Materials, and 
 
 A summary then adds percentages and indirect costs, to reach the bill's total. Its Rounding is what's
 left, since the bill rounds at each stage and the list rounds each quantity just once. If the total is
-`?`, any quantity might be too low, so none is printed. NOTES.md has the finer rules.
+`?`, any quantity might be too low, so none is printed.
 
 ## Quotes
+A quote is a price that you give in place of the file's, such as a supplier's offer.
 `bill`, `expand` and `resources` take `--price CODE=PRICE`, which can be repeated. For that run, the
 material, labor, machine or item costs PRICE wherever it's used, and the report ends with a line for each
 quote. CODE may be a synonym, and ends at the last `=`. PRICE is written as in the file.
@@ -67,19 +114,22 @@ A quote is refused if it's malformed, if its code is unknown or is that of a cha
 percentage, or if its concept already has one.
 
 ## What it reads
-`~V` (for the character set: ANSI, 850 or 437, and UTF-8 is recognized), `~K`, `~C`, `~T`, `~D`, `~Y`,
-`~M` and `~N`. Formulas may use `+ - * / ^`, parentheses, `a` to `d` and `p`. A malformed one, such as
-`A=4*2.5`, is an error, or a warning if its sheet states a total, which is then used. NOTES.md has the
-finer rules, and says which odd figures and lines get a warning.
+The program reads `~V` (the header), `~K`, `~C`, `~T` (a concept's long text), `~D`, `~Y` (more lines), `~M`
+and `~N` (more rows). The header may name the character set as ANSI, 850 or 437, and UTF-8 is recognized.
 
-Left out, with a warning:
-- Every other record, such as parametric concepts (`~P`), changes of code (`~B`), specifications and
-  attachments.
-- Alternative prices after the first, and the third field of `~D`. A decomposition that's only in that
-  field is an error.
-- Formulas with functions or fractional powers. The sheet's stated total is used, if it has one.
-- Overheads, profit, discount and VAT. The bill's total is the cost of execution, and a line under
-  it says so if the file declares any of them.
+A measurement's row may have a formula, with `+ - * / ^`, parentheses, `p` for pi, and `a` to `d` for its
+count, length, width and height. A malformed one, such as `A=4*2.5`, is an error, or a warning if its sheet
+states a total, which is then used.
+
+These are left out, with a warning:
+- Every other record is skipped, such as parametric concepts (`~P`), changes of code (`~B`),
+  specifications and attachments.
+- Alternative prices after the first are skipped, and so is the third field of `~D`. A decomposition
+  that's only in that field is an error.
+- A formula with a function or a fractional power isn't worked out. The sheet's stated total is used, and
+  if it has none, that's an error.
+- Overheads, profit, discount and VAT aren't added. The bill's total is the cost of execution, and a line
+  under it says so if the file declares any of them.
 
 Dates, labels and currencies after the first are ignored. A certification or an update
 (3 or 4 in the seventh field of `~V`) is read as if it were a whole budget, with a warning.
@@ -89,6 +139,11 @@ Dates, labels and currencies after the first are ignored. A certification or an 
   programs' files.
 - A file that's cut just after a `|` looks whole, so it may give a wrong total with no message. One
   that's cut anywhere else gets a warning or an error.
+- A file that names no character set, and isn't UTF-8, is read as code page 850.
+- A row's figures that its formula doesn't name, and a subtotal's figures, can go unused with no message.
+- A measurement with three codes ignores the middle one.
+- `resources` adds no waste to quantities for a `&` percentage.
+- Warnings that can't be written don't change the exit code.
 - A closed pipe, as with `| head`, ends the program by its signal, SIGPIPE. A shell reports that as
   141, and not 3.
 - `resources` takes about as long as `bill`, unless fractions multiply through thousands of levels, so
@@ -96,68 +151,34 @@ Dates, labels and currencies after the first are ignored. A certification or an 
   second, and 100,000 take 8 s or more.
 
 ## What's proved, and what's tested
-The proofs cover the calculation. Reading the file and printing the reports are only tested. The rules
-below hold whenever the calculation finishes, and it isn't proved that the program never crashes.
-
-A quoted concept counts here as having its quote as a stated price, and no lines. So a fault in the lines
-that a quote replaces, even a missing or circular reference, withholds no total and no list of resources.
-
-Proved about prices:
-- Sums and products are exact, and rounding gives the nearest figure, with halves away from zero.
-- Factors, yields, rates, amounts, sums, prices and indirect costs are each rounded at their own stage
-  of the table above.
-- Each line of a decomposition gets a row with its own code and quantity, and its part's price. That's
-  so in a faulty budget too, though a figure may then be `?`.
-- Each amount is its quantity × its price, rounded once. The total of a decomposition, a chapter or the
-  bill is the sum of its lines' amounts.
-- A percentage applies to the sum of exactly the earlier lines that it covers.
-- A concept has the same price wherever it's an item of a chapter, and the same price wherever it's an
-  ingredient.
+The proofs cover the calculation, from the budget as it was read. They hold whenever the calculation
+finishes, and it isn't proved that the program never crashes. These rules are proved:
+- Sums and products are exact, and rounding gives the nearest figure, with halves away from zero. Factors,
+  yields, rates, amounts, sums, prices and indirect costs are each rounded at their own stage.
+- Each amount is its quantity × its price, rounded once. A percentage applies to the sum of just the
+  earlier lines that it covers. A decomposition's total is the sum of its amounts, unless it's quoted.
 - Only the items of a chapter take the indirect costs of `~K`, and no work takes them twice. They're
   added even if the file's own prices or percentages already include indirect costs.
-- A measured total is the sum of its rows' results, without the subtotals, rounded once. If a formula
-  can't be worked out, the stated total is used. If a row can't be read, there's no total.
-- A sheet with a malformed formula has its stated total or none, so the formula never counts as nothing.
-  Telling which formulas are malformed, and reporting them, are only tested.
+- A measured total is the sum of its rows' results, rounded once, if they all have one. A sheet with a
+  formula that was found to be malformed has its stated total or none.
+- A concept with no quote lacks a total just when it has a fault, or takes a price from one that lacks a
+  total. The faults are a circular or missing reference, an unknown quantity or price, a chapter inside
+  an item, and damage that was found in reading.
+- A job or a chapter gets a list of resources just when it has a total, and every use of a resource counts
+  exactly once in its exact quantity. Each table's rows add up to its total, and the summary to the bill's.
+  But Rounding is whatever is left, so this doesn't show that the summary's other lines are right.
+- The check on quotes passes just when each names a different material, labor, machine or item. Each quote
+  is then its concept's price, before rounding and indirect costs. Putting a quote into a budget changes
+  no total and no row that doesn't depend on it.
 
-Proved about faults:
-- A concept has no total just when it, or something that it depends on:
-  - is part of a circular reference, or has a line with a missing reference or an unknown quantity;
-  - has neither lines nor a price that can be read;
-  - was found to be damaged, as by a record that's cut short or a stray measurement;
-  - or is an item that contains a chapter.
-- Recording a warning doesn't change whether the file counts as having an error.
+Everything else is only tested:
+- Reading the file and the command line is only tested. So is finding each precision, each code, each
+  percentage's mask, any damage and the line that a measurement belongs to.
+- So are the choice of a sheet over a line's own yield, which rows count, their results and all formulas.
+- So are each resource's row, price and table, and the summary's Percentages and Indirect costs.
+- It's only tested that a run is refused just when the check on quotes fails, that `--price` does nothing
+  else, and that the reports, the messages and the exit code say what was worked out.
 
-Proved about resources:
-- A job or a chapter gets a list of resources just when it has a total.
-- Every use of a resource counts exactly once in its exact quantity. That's found by multiplying the
-  quantities along each route down to it, and adding the routes. That each resource then gets one row,
-  with that quantity rounded, is only tested.
-- Each row's amount is its quantity × its price, rounded once, and each table's rows add up to its total.
-- The summary adds up to the bill's total, or the chapter's. But Rounding is whatever is left, so this
-  doesn't show that the other lines are right.
-
-Proved about quotes:
-- The check on quotes passes just when each names a material, labor, machine or item, and no two name
-  the same one. That a run is refused just when this check fails is only tested.
-- Each quote is its concept's price, before rounding and indirect costs.
-- Putting a quote into a budget changes no total that doesn't depend on the quoted concept. Nor does it
-  change a row that doesn't, even in a chapter whose total does. That `--price` does nothing else to the
-  budget is only tested.
-
-Also only tested:
-- In reading the file: which field of `~K` sets each precision, finding codes and what each percentage's
-  code covers, noticing a record that's damaged or cut short, and matching a measurement to its line.
-- Whether a measurement sheet is used in place of the line's own quantity, which of its rows count, each
-  row's result, subtotals and formulas.
-- The messages, their lines and the exit code. That includes the warning for each kind of skipped
-  record, when each other warning is given, and that line ends make no difference.
-- Each resource's price, its table and its place there. So are the summary's Percentages and Indirect
-  costs, and that Rounding is 0 where no figure had to be rounded.
-- Reading a quote from the command line, and that every report ends with its quotes.
-- That the reports print the figures that were worked out, each in its right place.
-
-An independent model writes out the bill, every expansion and every list of resources, row by row, and
-the warnings of stated prices. It does so for generated budgets and for a fixed one at many mixes of
-precision, with and without quotes. A script runs 50,000 items, the same with 10,000 quotes, a sheet of
-100,000 formulas, 100,000 levels of nesting and 20,000 levels of shared parts, each in about a second.
+The tests compare the bill, the expansions and the lists of resources with an independent model, on
+generated budgets with and without quotes. A script runs very large budgets, such as 50,000 items or
+100,000 levels of nesting. `stet prove` checks the proofs, and `stet test --scripts` runs the tests.

@@ -6,6 +6,8 @@ import ./helpers { rows_of }
 
 pub const garage: Str = embed "../examples/garage.bc3"
 const garage_bill: Str = embed "../test/garage.bill.txt"
+const wall: Str = embed "../examples/wall.bc3"
+const readme: Str = embed "../README.md"
 
 pub fn with_tool(scene: fn()) {
   scenarios.run(main, autostart: false, files: [("garage.bc3", garage)], scene)
@@ -28,6 +30,16 @@ test "a bill is printed from a file or from standard input" with scenarios {
   with_tool(() => {
     expect run_command("bill garage.bc3") == CommandResult { stdout: garage_bill }
     expect run_command("bill -", input: garage) == CommandResult { stdout: garage_bill }
+  })
+}
+
+test "README.md shows its first budget as it is, and the bill that's printed" with scenarios {
+  with_tool(() => {
+    result = run_command("bill -", input: wall)
+    expect result.exit_code == 0 and result.stderr == ""
+
+    unindented = readme.replace("\n    ", "\n")
+    expect unindented.contains(wall) and unindented.contains(result.stdout)
   })
 }
 
