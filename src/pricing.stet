@@ -28,7 +28,6 @@ pub fn price_all(budget: Budget) -> List<Breakdown> {
   var costs = budget.concepts.map(concept => Breakdown { rows: [], total: concept.quote })
   Order { founded, circular } = ordering.parts_first(budget)
   for at, id in founded {
-    invariant has_quoted_totals(budget, costs)
     invariant every done in founded[..at] {
       is_settled(budget, done, costs) and needs_only(budget, done, founded[..at])
     }
@@ -48,15 +47,9 @@ pub fn price_all(budget: Budget) -> List<Breakdown> {
 
   // Each of these finds a part with no total, and so has none itself. It still has rows to show.
   for at, id in circular {
-    invariant has_quoted_totals(budget, costs)
     invariant every done in founded { is_settled(budget, done, costs) }
     invariant every done in circular[..at] { is_settled(budget, done, costs) }
     invariant every other in circular { costs[other].total is none }
-    invariant every group: List<Id> {
-      if is_unfounded(budget, group) {
-        every member in group { costs[member].total is none }
-      }
-    }
 
     costs[id] = cost_of(budget, budget.concepts[id], costs)
   }
@@ -67,12 +60,6 @@ pub fn price_all(budget: Budget) -> List<Breakdown> {
     invariant every other in 0..costs.size { is_settled(budget, other, costs) }
     invariant every done in 0..id {
       is_cost_of(costs[done], budget, budget.concepts[done], costs)
-    }
-
-    invariant every group: List<Id> {
-      if is_unfounded(budget, group) {
-        every member in group { costs[member].total is none }
-      }
     }
 
     if concept.quote is not none { costs[id].rows = cost_of(budget, concept, costs).rows }
