@@ -51,6 +51,13 @@ test "a formula for later rows is warned of just when none takes it" (rows: List
     == lines_where(rows, at => is_untaken(rows, at))
 }
 
+test "a stated total doesn't take the formula of a sheet that has no figures" {
+  expect outcome_of(one_item + `~M|R\A||77|3\a*b|`) == [
+    "77.000 cost 7,700.00",
+    "1: warning: a formula for A counts as nothing, since no row with figures takes it",
+  ]
+}
+
 test "a sheet with an unsolved formula gives its stated total, or an error" (rows: List<Drawn>) {
   stated = each("", "77")
   outcome = outcome_of(one_item + sheet_text(stated, rows))
