@@ -19,15 +19,14 @@ pub fn check(
     yield = checked_yield(line, budget.terms.precision, edit problems)
     id = line.concept else continue  // The reader has reported it.
     part = budget.concepts[id]
-    subject = "{line.code} in {parent.code}"
     check_nesting(budget, parent, line, edit problems)
     if part.kind is :percentage(mask) {
-      check_percentage(line, subject, mask, rows[at], rows[..at], edit problems)
+      check_percentage(parent, line, mask, rows[at], rows[..at], edit problems)
     } else {
-      check_price(line, subject, part, costs[id].total, rows[at], edit problems)
+      check_price(parent, line, part, costs[id].total, rows[at], edit problems)
     }
 
-    check_quantity(line, subject, yield, rows[at], edit problems)
+    check_quantity(parent, line, yield, rows[at], edit problems)
   }
 }
 
@@ -50,44 +49,49 @@ fn check_nesting(budget: Budget, parent: Concept, line: Line, edit problems: Pro
 }
 
 fn check_percentage(
+  parent: Concept,
   line: Line,
-  subject: Str,
   mask: Str,
   row: Row,
   earlier: [Row],
   edit problems: Problems,
 ) {
   if line.yield is :absent {
-    problems.error(line.source_line, "the percentage {subject} has no rate")
+    problems.error(line.source_line, "the percentage {name(parent, line)} has no rate")
   }
 
   if not earlier.any(other => covers(mask, other.code)) {
-    problems.warn(line.source_line, "the percentage {subject} covers no earlier line")
+    problems.warn(line.source_line, "the percentage {name(parent, line)} covers no earlier line")
   }
 
   if row.quantity is some(rate) and rate.has_whole_part() {
     advice = "check its rate (0.03 is 3%), and that it isn't an item with % or & in its code"
-    problems.warn(line.source_line, "the percentage {subject} is 100% or more, so {advice}")
+    problems.warn(
+      line.source_line,
+      "the percentage {name(parent, line)} is 100% or more, so {advice}",
+    )
   }
 }
 
 fn check_price(
+  parent: Concept,
   line: Line,
-  subject: Str,
   part: Concept,
   part_total: Number?,
   row: Row,
   edit problems: Problems,
 ) {
   if part.has_no_price() {
-    problems.error(line.source_line, "{subject} has neither a price nor a decomposition")
+    problems.error(line.source_line, "{name(parent, line)} has neither a price nor a decomposition")
   } else if is_lost(part_total, row.price) {
-    problems.warn(line.source_line, "the price of {subject} rounds to zero")
+    problems.warn(line.source_line, "the price of {name(parent, line)} rounds to zero")
   }
 }
 
-fn check_quantity(line: Line, subject: Str, yield: Number?, row: Row, edit problems: Problems) {
+fn check_quantity(parent: Concept, line: Line, yield: Number?, row: Row, edit problems: Problems) {
   if line.factor.number()?.is_zero() != true and is_lost(yield, row.quantity) {
-    problems.warn(line.source_line, "the quantity of {subject} rounds to zero")
+    problems.warn(line.source_line, "the quantity of {name(parent, line)} rounds to zero")
   }
 }
+
+fn name(parent: Concept, line: Line) -> Text { "{line.code} in {parent.code}" }

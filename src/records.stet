@@ -42,7 +42,7 @@ pub fn Field.groups(self, size: Size) -> List<List<Field>> {
 
   var parts = @subfields()
   parts.grow_to(parts.size.round_up(size), Field { text: "", line: @line })
-  parts.chunks(size).map(group => copy group).filter(group => group.any(part => part.text != ""))
+  parts.chunks(size).filter(group => group.any(part => part.text != "")).map(group => copy group)
 }
 
 // A record may leave out its last fields, which are then empty.
